@@ -1,0 +1,50 @@
+// What happened at the salon on one day, whichever book was on the desk.
+
+pub const minutes_per_day = 24 * 60
+
+// A time of day, in minutes since midnight.
+pub type Minute = Int where 0 <= it < minutes_per_day
+
+// A length of time, which is at most the whole day.
+pub type Minutes = Int where 0 <= it <= minutes_per_day
+
+pub type Usd = Decimal(2)
+
+// The upper limit only keeps a day's sums from overflowing.
+pub type Price = Usd where 0 <= it <= 1_000_000
+
+// Turns are counted in halves, so that every count is a whole number.
+pub table Worth | halves: Int {
+  half_turn     | 1
+  full_turn     | 2
+}
+
+pub data Service { name: Text, minutes: Minutes, price: Price, worth: Worth } where minutes > 0
+
+// `skills` has the names of the services that she does.
+pub data Technician { name: Text, skills: List<Text> }
+
+pub fn Technician.does(self, service: Service) -> Bool { @skills.has(service.name) }
+
+pub table PunchKind | word: Str {
+  clock_in          | "in"
+  start_break       | "break"
+  end_break         | "back"
+  clock_out         | "out"
+}
+
+// One entry on the attendance sheet. `line` is its line in the day's file, for messages.
+pub data Punch { time: Minute, technician: Size, kind: PunchKind, line: Int }
+
+// A customer with no `patience` waits until the day ends.
+pub data Visit { customer: Text, arrives: Minute, service: Service, patience: Minutes? = none }
+
+// Punches and visits are in order of time. Elsewhere, a technician or a visit is known by its
+// position in these lists.
+pub data Day { technicians: List<Technician>, punches: List<Punch>, visits: List<Visit> }
+
+// A service that starts late may end after midnight, which prints as 24:10.
+pub fn clock(minute: Int) -> Text { "{(minute / 60).zero_pad(2)}:{(minute % 60).zero_pad(2)}" }
+
+expect clock(9 * 60 + 5) == "09:05"
+expect clock(minutes_per_day + 10) == "24:10"

@@ -1,0 +1,153 @@
+// Reads a day from its file. README.md describes the format.
+import unicode
+import ./day {
+  Day, Minute, Minutes, Price, Punch, PunchKind, Service, Technician, Usd, Visit, Worth,
+}
+
+pub data BadLine { line: Int, message: Text }
+
+// What's wrong with a line, before its number is attached.
+type Mistake { message: Text }
+
+fn mistake(message: Str) -> Mistake { Mistake { message } }
+
+// The maps' keys come from `unicode.name_key`, so that a name can be typed in any case.
+type Reader {
+  day: Day = Day { technicians: [], punches: [], visits: [] },
+  services: Map<Text, Service> = Map(),
+  technicians: Map<Text, Size> = Map(),
+}
+
+pub fn parse(text: Str) -> Day {
+  var reader = Reader {}
+  for index, line in text.trim_prefix("\u{feff}").lines() {
+    reader.read_line(unicode.trim(line), index + 1) catch e {
+      fail BadLine { line: index + 1, message: e.message }
+    }
+  }
+
+  // The sorts are stable, so the file's order holds within a minute.
+  reader.day.punches.sort_by(punch => punch.time)
+  reader.day.visits.sort_by(visit => visit.arrives)
+  reader.day
+}
+
+fn Reader.read_line(edit self, line: Str, number: Int) {
+  if line.is_empty() or line.starts_with("#") { return }
+  if line.chars.any(c => c != '\t' and c.is_unsafe_to_print()) {
+    fail mistake("the line has a control character")
+  }
+
+  spaced = line.words().list().join(" ")
+  (first, rest) = first_word(spaced)
+  match first {
+    "service" => @add_service(rest)
+    "technician" => @add_technician(rest)
+    else => {
+      time = parse_time(first)
+        else fail mistake("expected 'service', 'technician' or a time such as 09:30, not '{first}'")
+      @add_event(time, rest, number)
+    }
+  }
+}
+
+fn Reader.add_service(edit self, text: Str) {
+  (name, details) = name_and_details(text)
+  [length, cost, counts_as] =
+    details[..] else fail mistake("expected a service such as 'Gel: 45 min, $40, full turn'")
+  key = unicode.name_key(name)
+  if @services.has(key) { fail mistake("there's already a service named '{name}'") }
+
+  minutes = parse_minutes(length)
+  if minutes == 0 { fail mistake("a service takes at least 1 min") }
+  price = parse_price(cost)
+    else fail mistake("expected a price from $0 to $1000000, such as $12.50, not '{cost}'")
+  worth: Worth = match counts_as {
+    "half turn" => :half_turn
+    "full turn" => :full_turn
+    else => fail mistake("expected 'half turn' or 'full turn', not '{counts_as}'")
+  }
+
+  @services[key] = Service { name, minutes, price, worth }
+}
+
+fn Reader.add_technician(edit self, text: Str) {
+  (name, details) = name_and_details(text)
+  key = unicode.name_key(name)
+  if @technicians.has(key) { fail mistake("there's already a technician named '{name}'") }
+
+  var skills = List<Text>()
+  for skill in details { skills.push(@service(skill).name) }
+  @technicians[key] = @day.technicians.size
+  @day.technicians.push(Technician { name, skills })
+}
+
+fn Reader.add_event(edit self, time: Minute, text: Str, line: Int) {
+  (word, rest) = first_word(text)
+  if word == "walk-in" {
+    @day.visits.push(@visit(time, rest))
+  } else if PunchKind.all.first_where(each => each.word == word) is some(kind) {
+    @day.punches.push(Punch { time, technician: @technician(rest), kind, line })
+  } else {
+    fail mistake("expected in, break, back, out or walk-in, not '{word}'")
+  }
+}
+
+fn Reader.visit(self, arrives: Minute, text: Str) -> Visit {
+  (customer, details) = name_and_details(text)
+  var visit = Visit { customer, arrives, service: @service(details[0]) }
+  for detail in details[1..] {
+    if detail.strip_prefix("waits ") is some(length) and visit.patience is none {
+      visit.patience = parse_minutes(length)
+    } else {
+      fail mistake("didn't expect '{detail}' here")
+    }
+  }
+
+  visit
+}
+
+fn Reader.service(self, name: Str) -> Service {
+  @services.get(unicode.name_key(name)) else fail mistake("no service above is named '{name}'")
+}
+
+fn Reader.technician(self, name: Str) -> Size {
+  @technicians.get(unicode.name_key(name))
+    else fail mistake("no technician above is named '{name}'")
+}
+
+fn first_word(text: Str) -> (Str, Str) {
+  (word, rest) = text.cut(' ')
+  (word, rest else "")
+}
+
+// Splits "Ana: Gel, waits 20 min". There's always at least one detail.
+fn name_and_details(text: Str) -> (Text, List<Text>) {
+  (before, some(after)) = text.cut(':') else fail mistake("expected a ':' after the name")
+  name = unicode.trim(before)
+  if name.is_empty() or name.has(',') { fail mistake("expected a name, with no comma in it") }
+
+  var details = List<Text>()
+  for detail in after.split(',') { details.push(unicode.trim(detail)) }
+  (name, details)
+}
+
+fn parse_time(text: Str) -> Minute? {
+  (hour_digits, some(minute_digits)) = text.cut(':') else return none
+  hours = try hour_digits.parse_digits(10)
+  minutes = try minute_digits.parse_digits(10)
+  if minute_digits.size != 2 or hours >= 24 or minutes >= 60 { return none }
+  Minute.of(hours * 60 + minutes)
+}
+
+fn parse_minutes(text: Str) -> Minutes {
+  if text.strip_suffix(" min") is some(digits)
+      and digits.parse_digits(10) is some(number)
+      and Minutes.of(number) is some(minutes) {
+    return minutes
+  }
+
+  fail mistake("expected a length of at most a day, such as '45 min', not '{text}'")
+}
+
+fn parse_price(text: Str) -> Price? { Price.of(try Usd.read(try text.strip_prefix("$"))) }

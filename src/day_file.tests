@@ -1,0 +1,78 @@
+const heading = """
+  service Gel: 45 min, $40, full turn
+  service Polish change: 15 min, $12.50, half turn
+  technician Linh: Gel, Polish change
+  technician Thảo: Polish change
+
+  """
+
+// Returns the message for a line that comes after the heading.
+fn complaint(line: Str) -> Text {
+  _ = parse(heading + line) catch e {
+    expect e.line == 5
+    return e.message
+  }
+
+  "accepted"
+}
+
+test "a day is read, and put in order of time" {
+  day = parse(
+    heading + """
+      # The afternoon was written down first.
+      13:00 walk-in Mrs Park: polish   change, waits 20 min
+      17:00 out THẢO
+
+      9:00\tin Thảo
+      09:05 walk-in Bea: Gel
+      09:05 walk-in Ana: Gel
+      """
+  )
+
+  expect day.technicians[1] == Technician { name: "Thảo", skills: ["Polish change"] }
+  expect day.punches == [
+    Punch { time: 540, technician: 1, kind: :clock_in, line: 9 },
+    Punch { time: 1020, technician: 1, kind: :clock_out, line: 7 },
+  ]
+  expect day.visits.map(visit => visit.customer) == ["Bea", "Ana", "Mrs Park"]
+  expect day.visits[2] == Visit {
+    customer: "Mrs Park",
+    arrives: 780,
+    service: Service { name: "Polish change", minutes: 15, price: 12.50, worth: :half_turn },
+    patience: 20,
+  }
+}
+
+test "a file from Windows is read" {
+  expect parse("\u{feff}" + heading.replace("\n", "\r\n")) == parse(heading)
+}
+
+test "a mistake in a service or a technician is refused" {
+  expect complaint("service GEL: 5 min, $1, half turn") == "there's already a service named 'GEL'"
+  expect complaint("service Art: 5 min").starts_with("expected a service such as")
+  expect complaint("service Art: 0 min, $1, half turn") == "a service takes at least 1 min"
+  expect complaint("service Art: 5 min, $1, half")
+    == "expected 'half turn' or 'full turn', not 'half'"
+  expect complaint("technician linh: Gel") == "there's already a technician named 'linh'"
+  expect complaint("technician Mai: Wax") == "no service above is named 'Wax'"
+  expect complaint("technician Mai") == "expected a ':' after the name"
+  expect complaint("technician : Gel") == "expected a name, with no comma in it"
+}
+
+test "a number out of range is refused" {
+  price = each("1", "$-1", "$1.005", "$1000000.01", "$99999999999999999999")
+  expect complaint("service Art: 5 min, {price}, half turn").starts_with("expected a price")
+  length = each("5", "-5 min", "1441 min", "99999999999999999999 min")
+  expect complaint("service Art: {length}, $1, half turn").starts_with("expected a length")
+  time = each("24:00", "09:60", "9:5", "-1:00", "0900", "999999999999999999:00")
+  expect complaint("{time} in Linh").starts_with("expected 'service', 'technician' or a time")
+}
+
+test "a mistake in an event is refused" {
+  expect complaint("09:00 in Mai") == "no technician above is named 'Mai'"
+  expect complaint("09:00 lunch Linh").ends_with("not 'lunch'")
+  expect complaint("09:00 walk-in Ana:") == "no service above is named ''"
+  expect complaint("09:00 walk-in Ana: Gel, waits 5 min, waits 9 min")
+    == "didn't expect 'waits 9 min' here"
+  expect complaint("09:00 walk-in A\u{1b}[2J: Gel") == "the line has a control character"
+}
