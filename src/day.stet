@@ -43,6 +43,10 @@ pub data Visit { customer: Text, arrives: Minute, service: Service, patience: Mi
 // position in these lists.
 pub data Day { technicians: List<Technician>, punches: List<Punch>, visits: List<Visit> }
 
+pub fn Day.technician_named(self, name: Str) -> Size? {
+  @technicians.find_where(technician => technician.name == name)
+}
+
 // A service that starts late may end after midnight, which prints as 24:10.
 pub fn clock(minute: Int) -> Text { "{(minute / 60).zero_pad(2)}:{(minute % 60).zero_pad(2)}" }
 

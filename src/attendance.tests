@@ -1,0 +1,58 @@
+import ./day_file
+import ./old_book { OldBook }
+
+// Gives the punches, which begin at line 4, to the real Python sheet. Returns who is left working.
+fn working_after(punches: [Str]) -> List<Text> {
+  day = day_file.parse("""
+    service Gel: 45 min, $40, full turn
+    technician Linh: Gel
+    technician Thảo: Gel
+    {punches.map(punch => "09:00 {punch}").join("\n")}
+    """)
+
+  var book = TurnBook.open(), on_floor = List<Size>()
+  for punch in day.punches { on_floor = record(edit book, day, punch) }
+  on_floor.map(technician => day.technicians[technician].name)
+}
+
+test "the floor is in the order of clocking in" {
+  expect working_after(["in Thảo", "in Linh"]) == ["Thảo", "Linh"]
+}
+
+test "a break or the end of a shift takes a technician off the floor" {
+  expect working_after(["in Thảo", "in Linh", "break Thảo"]) == ["Linh"]
+  expect working_after(["in Thảo", "in Linh", "out Linh"]) == ["Thảo"]
+  expect working_after(["in Linh", "break Linh", "out Linh"]).is_empty()
+}
+
+test "a technician who returns keeps her line" {
+  expect working_after(["in Thảo", "in Linh", "break Thảo", "back Thảo"]) == ["Thảo", "Linh"]
+  expect working_after(["in Thảo", "in Linh", "out Thảo", "in Thảo"]) == ["Thảo", "Linh"]
+}
+
+test "a punch that makes no sense is refused, with its line" {
+  expect working_after(["in Linh", "in Linh"]) fails BadLine {
+    line: 5,
+    message: "Linh can't clock in while working",
+  }
+
+  expect working_after(["break Linh"]) fails BadLine {
+    line: 4,
+    message: "Linh can't start a break while not clocked in",
+  }
+
+  expect working_after(["in Linh", "back Linh"]) fails BadLine {
+    line: 5,
+    message: "Linh can't end a break while working",
+  }
+
+  expect working_after(["out Linh"]) fails BadLine {
+    line: 4,
+    message: "Linh can't clock out while not clocked in",
+  }
+}
+
+test "a stranger on the sheet is refused" {
+  OldBook.on_floor.answer_next(["Zoe"])
+  expect working_after(["in Linh"]) fails WrongAnswer { .. }
+}
