@@ -39,6 +39,12 @@ pub data Punch { time: Minute, technician: Size, kind: PunchKind, line: Int }
 // A customer with no `patience` waits until the day ends.
 pub data Visit { customer: Text, arrives: Minute, service: Service, patience: Minutes? = none }
 
+// The last minute at which she can still be seated.
+pub fn Visit.leaves(self) -> Minute {
+  last_minute = minutes_per_day - 1
+  if @patience is some(patience) { min(@arrives + patience, last_minute) } else { last_minute }
+}
+
 // Punches and visits are in order of time. Elsewhere, a technician or a visit is known by its
 // position in these lists.
 pub data Day { technicians: List<Technician>, punches: List<Punch>, visits: List<Visit> }

@@ -1,0 +1,23 @@
+import ./day { Day, clock }
+import ./day_file
+import ./salon { Salon }
+
+// A small salon in which only Linh does acrylics.
+pub const staff = """
+  service Polish: 15 min, $12, half turn
+  service Gel: 45 min, $40, full turn
+  service Acrylic: 75 min, $60, full turn
+  technician Linh: Polish, Gel, Acrylic
+  technician Mai: Polish, Gel
+
+  """
+
+pub fn day_of(events: [Str]) -> Day { day_file.parse(staff + events.join("\n")) }
+
+// Says who had each customer and when, as in "Linh 09:00".
+pub fn seatings(day: Day, salon: Salon) -> List<Text> {
+  List.filled_by(day.visits.size, visit_id => {
+    seating = salon.seating(visit_id) else return "nobody"
+    "{day.technicians[seating.technician].name} {clock(seating.ticket.start)}"
+  })
+}

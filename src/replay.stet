@@ -1,0 +1,54 @@
+// Plays a day a minute at a time.
+import ./attendance
+import ./day { Day, Minute, minutes_per_day }
+import ./old_book { TurnBook }
+import ./salon { Salon }
+
+pub data Replay { new: Salon }
+
+// What's needed while the day is under way. `waiting` is in the order that customers are offered.
+type Desk {
+  book: TurnBook,
+  replay: Replay,
+  on_floor: List<Size> = [],
+  waiting: List<Size> = [],
+  punches_done: Size = 0,
+  arrivals_done: Size = 0,
+}
+
+pub fn play(day: Day) -> Replay {
+  var desk = Desk { book: TurnBook.open(), replay: Replay { new: Salon(day) } }
+  for now in 0..minutes_per_day {
+    desk.record_punches(day, now)
+    desk.greet_arrivals(day, now)
+    desk.serve_waiting(day, now)
+  }
+
+  desk.replay
+}
+
+fn Desk.record_punches(edit self, day: Day, now: Minute) {
+  while day.punches.get(@punches_done) is some(punch) and punch.time == now {
+    @on_floor = attendance.record(edit @book, day, punch)
+    @punches_done += 1
+  }
+}
+
+fn Desk.greet_arrivals(edit self, day: Day, now: Minute) {
+  while day.visits.get(@arrivals_done) is some(visit) and visit.arrives == now {
+    @waiting.push(@arrivals_done)
+    @arrivals_done += 1
+  }
+}
+
+// A customer whom nobody can take doesn't hold up those behind her.
+fn Desk.serve_waiting(edit self, day: Day, now: Minute) {
+  for visit_id in replace(edit @waiting, []) {
+    visit = day.visits[visit_id]
+    if @replay.new.whose_turn(visit, @on_floor, now) is some(technician) {
+      @replay.new.seat(visit_id, visit, technician, now)
+    } else if visit.leaves() != now {
+      @waiting.push(visit_id)
+    }
+  }
+}

@@ -1,0 +1,62 @@
+import ./helpers { day_of, seatings }
+
+// Linh and then Mai clock in at 09:00.
+fn opening_with(events: [Str]) -> Day { day_of(["09:00 in Linh\n09:00 in Mai", events.join("\n")]) }
+
+fn by_new_book(events: [Str]) -> List<Text> {
+  day = opening_with(events)
+  seatings(day, play(day).new)
+}
+
+test "a walk-in goes to the fewest turns, and a tie to whoever clocked in first" {
+  expect by_new_book(["09:00 walk-in Ana: Gel", "10:00 walk-in Bea: Gel", "11:00 walk-in Cy: Gel"])
+    == ["Linh 09:00", "Mai 10:00", "Linh 11:00"]
+
+  day = day_of(["08:59 in Mai", "09:00 in Linh", "09:00 walk-in Ana: Gel"])
+  expect seatings(day, play(day).new) == ["Mai 09:00"]
+}
+
+test "the new book counts a half turn at once" {
+  expect by_new_book([
+    "09:00 walk-in Ana: Polish",
+    "10:00 walk-in Bea: Gel",
+    "11:00 walk-in Cy: Polish",
+  ]) == ["Linh 09:00", "Mai 10:00", "Linh 11:00"]
+}
+
+test "in the new book, being passed over for a skill or a break costs nothing" {
+  expect by_new_book([
+    "09:00 walk-in Ana: Gel",
+    "10:00 walk-in Bea: Acrylic",
+    "11:20 break Mai",
+    "11:20 walk-in Cy: Gel",
+    "12:30 back Mai",
+    "12:30 walk-in Di: Gel",
+  ]) == ["Linh 09:00", "Linh 10:00", "Linh 11:20", "Mai 12:30"]
+}
+
+test "customers wait in order, but one who can't be taken holds nobody up" {
+  expect by_new_book([
+    "09:00 walk-in Ana: Gel",
+    "09:01 walk-in Bea: Acrylic",
+    "09:02 walk-in Cy: Gel",
+    "09:03 walk-in Di: Polish",
+  ]) == ["Linh 09:00", "Linh 09:45", "Mai 09:02", "Mai 09:47"]
+}
+
+test "a customer can be seated in the last minute of her patience, and no later" {
+  expect by_new_book(["09:00 walk-in Ana: Gel", "09:15 walk-in Bea: Acrylic, waits 30 min"])
+    == ["Linh 09:00", "Linh 09:45"]
+  expect by_new_book(["09:00 walk-in Ana: Gel", "09:15 walk-in Bea: Acrylic, waits 29 min"])
+    == ["Linh 09:00", "nobody"]
+}
+
+test "a technician who punches out finishes her customer, and takes no more" {
+  expect by_new_book(["09:00 walk-in Ana: Gel", "09:10 out Linh", "09:20 walk-in Bea: Acrylic"])
+    == ["Linh 09:00", "nobody"]
+}
+
+test "the first and last minutes of the day are played" {
+  day = day_of(["00:00 in Mai", "00:00 walk-in Ana: Gel", "23:59 walk-in Bea: Gel, waits 1440 min"])
+  expect seatings(day, play(day).new) == ["Mai 00:00", "Mai 23:59"]
+}

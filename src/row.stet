@@ -1,0 +1,36 @@
+// One technician's customers for the day, and her count of turns by the new rules.
+import ./day { Minute, Service }
+
+// The technician is free again at `end`.
+pub data Ticket { visit: Size, start: Int, end: Int, service: Service }
+
+pub type Row { pub readonly tickets: List<Ticket> = [], pub readonly halves: Int = 0 }
+  // Her count is the customers that she's had and nothing else, so being passed over can't add to
+  // it.
+  claim @halves == @tickets.sum(ticket => ticket.service.worth.halves)
+
+  // She never has two customers at once.
+  claim every ticket in @tickets { ticket.start <= ticket.end }
+  claim every later in 0..@tickets.size {
+    every earlier in 0..later { @tickets[earlier].end <= @tickets[later].start }
+  }
+
+pub fn Row.new() -> Row { Row {} }
+
+// Returns the ticket of the customer who keeps her from taking another one now.
+pub fn Row.in_chair(self, now: Int) -> read Ticket? {
+  claim (result is none) == every ticket in @tickets { ticket.end <= now }
+
+  last = try @tickets.last()
+  if last.end > now { last } else { none }
+}
+
+pub fn Row.seat(edit self, visit: Size, service: Service, now: Minute) {
+  require @in_chair(now) is none
+  claim @tickets
+    == old @tickets + [Ticket { visit, start: now, end: now + service.minutes, service }]
+  claim @halves == old @halves + service.worth.halves
+
+  @tickets.push(Ticket { visit, start: now, end: now + service.minutes, service })
+  @halves += service.worth.halves
+}

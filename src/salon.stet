@@ -1,0 +1,56 @@
+// The salon floor as one book runs it, and the new book's rule for whose turn it is.
+import ./day { Day, Minute, Technician, Visit }
+import ./row { Row, Ticket }
+
+pub data Station { technician: Technician, row: Row }
+
+// Why a technician who is on the floor can't take a customer.
+pub type Obstacle = unqualified | busy(Ticket)
+
+pub fn Station.obstacle(self, visit: Visit, now: Minute) -> Obstacle? {
+  if not @technician.does(visit.service) { return :unqualified }
+  if @row.in_chair(now) is some(ticket) { return :busy(ticket) }
+  none
+}
+
+// Where a visit's ticket is.
+data Place { technician: Size, position: Size }
+
+pub data Seating { technician: Size, ticket: Ticket }
+
+pub type Salon { pub readonly stations: List<Station>, places: Map<Size, Place> = Map() }
+
+pub fn Salon.new(day: Day) -> Salon {
+  Salon { stations: day.technicians.map(technician => Station { technician, row: Row() }) }
+}
+
+pub fn Salon.has_seated(self, visit_id: Size) -> Bool { @places.has(visit_id) }
+
+pub fn Salon.seating(self, visit_id: Size) -> Seating? {
+  place = try @places.get(visit_id)
+  ticket = @stations[place.technician].row.tickets[place.position]
+  Seating { technician: place.technician, ticket }
+}
+
+// `on_floor` is in the order that breaks ties.
+pub fn Salon.whose_turn(self, visit: Visit, on_floor: [Size], now: Minute) -> Size? {
+  var best: Size? = none
+  for technician in on_floor {
+    if @stations[technician].obstacle(visit, now) is not none { continue }
+    if best is some(leader) and @halves(leader) <= @halves(technician) { continue }
+    best = technician
+  }
+
+  best
+}
+
+pub fn Salon.halves(self, technician: Size) -> Int { @stations[technician].row.halves }
+
+pub fn Salon.seat(edit self, visit_id: Size, visit: Visit, technician: Size, now: Minute) {
+  require not @has_seated(visit_id)
+
+  edit row = @stations[technician].row
+  position = row.tickets.size
+  row.seat(visit_id, visit.service, now)
+  @places[visit_id] = Place { technician, position }
+}
