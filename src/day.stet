@@ -36,8 +36,24 @@ pub table PunchKind | word: Str {
 // One entry on the attendance sheet. `line` is its line in the day's file, for messages.
 pub data Punch { time: Minute, technician: Size, kind: PunchKind, line: Int }
 
+// A request is a walk-in who will only have the technician that she asked for.
+pub type VisitKind = ordinary | request(Size) | appointment(Size)
+
 // A customer with no `patience` waits until the day ends.
-pub data Visit { customer: Text, arrives: Minute, service: Service, patience: Minutes? = none }
+pub data Visit {
+  customer: Text,
+  arrives: Minute,
+  service: Service,
+  kind: VisitKind = :ordinary,
+  patience: Minutes? = none,
+}
+
+pub fn Visit.accepts(self, technician: Size) -> Bool {
+  match @kind {
+    :ordinary => true
+    :request(wanted) | :appointment(wanted) => technician == wanted
+  }
+}
 
 // The last minute at which she can still be seated.
 pub fn Visit.leaves(self) -> Minute {

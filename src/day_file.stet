@@ -84,27 +84,44 @@ fn Reader.add_technician(edit self, text: Str) {
 
 fn Reader.add_event(edit self, time: Minute, text: Str, line: Int) {
   (word, rest) = first_word(text)
-  if word == "walk-in" {
-    @day.visits.push(@visit(time, rest))
+  if word is "walk-in" | "appointment" {
+    @day.visits.push(@visit(time, rest, is_booked: word == "appointment"))
   } else if PunchKind.all.first_where(each => each.word == word) is some(kind) {
     @day.punches.push(Punch { time, technician: @technician(rest), kind, line })
   } else {
-    fail mistake("expected in, break, back, out or walk-in, not '{word}'")
+    fail mistake("expected in, break, back, out, walk-in or appointment, not '{word}'")
   }
 }
 
-fn Reader.visit(self, arrives: Minute, text: Str) -> Visit {
+fn Reader.visit(self, arrives: Minute, text: Str, is_booked: Bool) -> Visit {
   (customer, details) = name_and_details(text)
   var visit = Visit { customer, arrives, service: @service(details[0]) }
+  naming = if is_booked { "with " } else { "asks for " }
   for detail in details[1..] {
     if detail.strip_prefix("waits ") is some(length) and visit.patience is none {
       visit.patience = parse_minutes(length)
+    } else if detail.strip_prefix(naming) is some(name) and visit.kind is :ordinary {
+      wanted = @qualified_technician(name, visit.service)
+      visit.kind = if is_booked { :appointment(wanted) } else { :request(wanted) }
     } else {
       fail mistake("didn't expect '{detail}' here")
     }
   }
 
+  if is_booked and visit.kind is :ordinary {
+    fail mistake("an appointment needs a technician, as in 'with Linh'")
+  }
+
   visit
+}
+
+fn Reader.qualified_technician(self, name: Str, service: Service) -> Size {
+  technician = @technician(name)
+  if not @day.technicians[technician].does(service) {
+    fail mistake("{name} doesn't do {service.name}")
+  }
+
+  technician
 }
 
 fn Reader.service(self, name: Str) -> Service {

@@ -76,3 +76,19 @@ test "a mistake in an event is refused" {
     == "didn't expect 'waits 9 min' here"
   expect complaint("09:00 walk-in A\u{1b}[2J: Gel") == "the line has a control character"
 }
+
+test "a request and an appointment each name one technician who does the service" {
+  day = parse(
+    heading + """
+      09:00 walk-in Ana: Polish change, asks for thảo
+      10:00 appointment Bea: Gel, waits 5 min, with Linh
+      """
+  )
+  expect day.visits[0].kind == :request(1) and day.visits[1].kind == :appointment(0)
+
+  expect complaint("09:00 walk-in Ana: Gel, asks for Thảo") == "Thảo doesn't do Gel"
+  expect complaint("09:00 walk-in Ana: Gel, with Linh") == "didn't expect 'with Linh' here"
+  expect complaint("09:00 appointment Ana: Gel").starts_with("an appointment needs a technician")
+  expect complaint("09:00 appointment Ana: Polish change, with Linh, with Thảo")
+    == "didn't expect 'with Thảo' here"
+}

@@ -36,7 +36,14 @@ fn Desk.record_punches(edit self, day: Day, now: Minute) {
 
 fn Desk.greet_arrivals(edit self, day: Day, now: Minute) {
   while day.visits.get(@arrivals_done) is some(visit) and visit.arrives == now {
-    @waiting.push(@arrivals_done)
+    // Appointments go ahead of all the walk-ins.
+    place = if visit.kind is :appointment(_) {
+      @waiting.count(other => day.visits[other].kind is :appointment(_))
+    } else {
+      @waiting.size
+    }
+
+    @waiting.insert(place, @arrivals_done)
     @arrivals_done += 1
   }
 }
@@ -47,7 +54,9 @@ fn Desk.serve_waiting(edit self, day: Day, now: Minute) {
     visit = day.visits[visit_id]
     if @replay.new.whose_turn(visit, @on_floor, now) is some(technician) {
       @replay.new.seat(visit_id, visit, technician, now)
-    } else if visit.leaves() != now {
+    } else if visit.leaves() == now {
+      @replay.new.stop_expecting(visit_id, visit)
+    } else {
       @waiting.push(visit_id)
     }
   }

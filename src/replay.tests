@@ -60,3 +60,34 @@ test "the first and last minutes of the day are played" {
   day = day_of(["00:00 in Mai", "00:00 walk-in Ana: Gel", "23:59 walk-in Bea: Gel, waits 1440 min"])
   expect seatings(day, play(day).new) == ["Mai 00:00", "Mai 23:59"]
 }
+
+test "a request waits for her technician, and counts as a turn in the new book" {
+  expect by_new_book(["09:00 walk-in Ana: Gel", "09:10 walk-in Bea: Gel, asks for Linh"])
+    == ["Linh 09:00", "Linh 09:45"]
+  expect by_new_book(["09:00 walk-in Ana: Gel, asks for Linh", "10:00 walk-in Bea: Gel"])
+    == ["Linh 09:00", "Mai 10:00"]
+}
+
+test "a walk-in has to be finished by the next appointment, to the minute" {
+  booked = "11:00 appointment Zoe: Gel, with Linh"
+  expect by_new_book(["10:15 walk-in Ana: Gel", booked]) == ["Linh 10:15", "Linh 11:00"]
+  expect by_new_book(["10:16 walk-in Ana: Gel", booked]) == ["Mai 10:16", "Linh 11:00"]
+  expect by_new_book(["10:16 walk-in Ana: Gel, asks for Linh", booked])
+    == ["Linh 11:45", "Linh 11:00"]
+}
+
+test "appointments that overlap are seated in order" {
+  expect by_new_book([
+    "11:00 appointment Yan: Gel, with Linh",
+    "11:30 appointment Zoe: Gel, with Linh",
+  ]) == ["Linh 11:00", "Linh 11:45"]
+}
+
+test "an appointment that has left no longer keeps her technician from walk-ins" {
+  expect by_new_book([
+    "10:50 break Linh",
+    "11:00 appointment Zoe: Gel, with Linh, waits 10 min",
+    "11:05 walk-in Ana: Acrylic",
+    "11:30 back Linh",
+  ]) == ["nobody", "Linh 11:30"]
+}

@@ -2,15 +2,22 @@
 import ./day { Day, Minute, Technician, Visit }
 import ./row { Row, Ticket }
 
-pub data Station { technician: Technician, row: Row }
+pub data Appointment { visit: Size, time: Minute }
+
+// `appointments` has those that are still to be seated, even if they're overdue, earliest first.
+pub data Station { technician: Technician, row: Row, appointments: List<Appointment> = [] }
 
 // Why a technician who is on the floor can't take a customer.
-pub type Obstacle = unqualified | busy(Ticket)
+pub type Obstacle = unqualified | busy(Ticket) | would_be_late(Appointment)
 
 pub fn Station.obstacle(self, visit: Visit, now: Minute) -> Obstacle? {
   if not @technician.does(visit.service) { return :unqualified }
   if @row.in_chair(now) is some(ticket) { return :busy(ticket) }
-  none
+
+  // An appointment is kept even if it will run into the next one.
+  if visit.kind is :appointment(_) { return none }
+  end = now + visit.service.minutes
+  :would_be_late(try @appointments.first_where(appointment => appointment.time < end))
 }
 
 // Where a visit's ticket is.
@@ -21,7 +28,14 @@ pub data Seating { technician: Size, ticket: Ticket }
 pub type Salon { pub readonly stations: List<Station>, places: Map<Size, Place> = Map() }
 
 pub fn Salon.new(day: Day) -> Salon {
-  Salon { stations: day.technicians.map(technician => Station { technician, row: Row() }) }
+  var stations = day.technicians.map(technician => Station { technician, row: Row() })
+  for visit_id, visit in day.visits {
+    if visit.kind is :appointment(technician) {
+      stations[technician].appointments.push(Appointment { visit: visit_id, time: visit.arrives })
+    }
+  }
+
+  Salon { stations }
 }
 
 pub fn Salon.has_seated(self, visit_id: Size) -> Bool { @places.has(visit_id) }
@@ -36,6 +50,7 @@ pub fn Salon.seating(self, visit_id: Size) -> Seating? {
 pub fn Salon.whose_turn(self, visit: Visit, on_floor: [Size], now: Minute) -> Size? {
   var best: Size? = none
   for technician in on_floor {
+    if not visit.accepts(technician) { continue }
     if @stations[technician].obstacle(visit, now) is not none { continue }
     if best is some(leader) and @halves(leader) <= @halves(technician) { continue }
     best = technician
@@ -47,10 +62,18 @@ pub fn Salon.whose_turn(self, visit: Visit, on_floor: [Size], now: Minute) -> Si
 pub fn Salon.halves(self, technician: Size) -> Int { @stations[technician].row.halves }
 
 pub fn Salon.seat(edit self, visit_id: Size, visit: Visit, technician: Size, now: Minute) {
-  require not @has_seated(visit_id)
+  require not @has_seated(visit_id), visit.accepts(technician)
 
   edit row = @stations[technician].row
   position = row.tickets.size
   row.seat(visit_id, visit.service, now)
   @places[visit_id] = Place { technician, position }
+  @stop_expecting(visit_id, visit)
+}
+
+// Call this once a customer has been seated or has left, to free the time that she had booked.
+pub fn Salon.stop_expecting(edit self, visit_id: Size, visit: Visit) {
+  if visit.kind is :appointment(technician) {
+    @stations[technician].appointments.retain(appointment => appointment.visit != visit_id)
+  }
 }
