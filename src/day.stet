@@ -39,6 +39,9 @@ pub data Punch { time: Minute, technician: Size, kind: PunchKind, line: Int }
 // A request is a walk-in who will only have the technician that she asked for.
 pub type VisitKind = ordinary | request(Size) | appointment(Size)
 
+// A change is timed from when the customer sits down, since that may differ between the books.
+pub data Change { after: Minutes, service: Service }
+
 // A customer with no `patience` waits until the day ends.
 pub data Visit {
   customer: Text,
@@ -46,6 +49,7 @@ pub data Visit {
   service: Service,
   kind: VisitKind = :ordinary,
   patience: Minutes? = none,
+  changes: List<Change> = [],
 }
 
 pub fn Visit.accepts(self, technician: Size) -> Bool {

@@ -1,7 +1,7 @@
 // Reads a day from its file. README.md describes the format.
 import unicode
 import ./day {
-  Day, Minute, Minutes, Price, Punch, PunchKind, Service, Technician, Usd, Visit, Worth,
+  Change, Day, Minute, Minutes, Price, Punch, PunchKind, Service, Technician, Usd, Visit, Worth,
 }
 
 pub data BadLine { line: Int, message: Text }
@@ -103,6 +103,8 @@ fn Reader.visit(self, arrives: Minute, text: Str, is_booked: Bool) -> Visit {
     } else if detail.strip_prefix(naming) is some(name) and visit.kind is :ordinary {
       wanted = @qualified_technician(name, visit.service)
       visit.kind = if is_booked { :appointment(wanted) } else { :request(wanted) }
+    } else if detail.strip_prefix("changes to ") is some(change) {
+      visit.changes.push(@next_change(visit, change))
     } else {
       fail mistake("didn't expect '{detail}' here")
     }
@@ -113,6 +115,24 @@ fn Reader.visit(self, arrives: Minute, text: Str, is_booked: Bool) -> Visit {
   }
 
   visit
+}
+
+// Reads "Acrylic after 10 min", which has to fall during the service that it replaces.
+fn Reader.next_change(self, visit: Visit, text: Str) -> Change {
+  parts = text.split_text(" after ").list()
+  if parts.size < 2 {
+    fail mistake("expected a change such as 'changes to Gel after 10 min'")
+  }
+
+  service = @service(parts[..parts.size - 1].join(" after "))
+  after = parse_minutes(parts[parts.size - 1])
+
+  previous = visit.changes.last() else Change { after: 0, service: visit.service }
+  if not previous.after < after < previous.service.minutes {
+    fail mistake("she isn't partway through {previous.service.name} after {after} min")
+  }
+
+  Change { after, service }
 }
 
 fn Reader.qualified_technician(self, name: Str, service: Service) -> Size {

@@ -92,3 +92,15 @@ test "a request and an appointment each name one technician who does the service
   expect complaint("09:00 appointment Ana: Polish change, with Linh, with Thảo")
     == "didn't expect 'with Thảo' here"
 }
+
+test "each change falls during the service before it" {
+  changed = "09:00 walk-in Ana: Polish change, changes to Gel after 14 min"
+  visit = parse(heading + changed + ", changes to Polish change after 44 min").visits[0]
+  expect visit.changes.map(change => (change.after, change.service.name))
+    == [(14, "Gel"), (44, "Polish change")]
+
+  after = each(0, 14, 45)
+  expect complaint("{changed}, changes to Gel after {after} min")
+    == "she isn't partway through Gel after {after} min"
+  expect complaint("09:00 walk-in Ana: Gel, changes to Gel").starts_with("expected a change")
+}

@@ -19,13 +19,19 @@ type Desk {
 pub fn play(day: Day) -> Replay {
   var desk = Desk { book: TurnBook.open(), replay: Replay { new: Salon(day) } }
   for now in 0..minutes_per_day {
+    desk.replay.change_services(day, now)
     desk.record_punches(day, now)
     desk.greet_arrivals(day, now)
     desk.serve_waiting(day, now)
   }
 
+  // Nobody is seated after midnight, but someone in a chair can still change her mind.
+  for now in minutes_per_day..2 * minutes_per_day { desk.replay.change_services(day, now) }
+
   desk.replay
 }
+
+fn Replay.change_services(edit self, day: Day, now: Int) { @new.change_services(day.visits, now) }
 
 fn Desk.record_punches(edit self, day: Day, now: Minute) {
   while day.punches.get(@punches_done) is some(punch) and punch.time == now {

@@ -34,3 +34,17 @@ pub fn Row.seat(edit self, visit: Size, service: Service, now: Minute) {
   @tickets.push(Ticket { visit, start: now, end: now + service.minutes, service })
   @halves += service.worth.halves
 }
+
+// The new service is timed from when the customer sat down, but can't end in the past.
+pub fn Row.change_service(edit self, service: Service, now: Int) {
+  require @in_chair(now) is some(ticket) and ticket.start <= now
+  spec last = (old @tickets).size - 1
+  claim @halves - old @halves == service.worth.halves - (old @tickets)[last].service.worth.halves
+  claim @tickets.size == last + 1 and @tickets[last].service == service
+  claim @tickets[..last] == (old @tickets)[..last]
+
+  edit ticket = @tickets[@tickets.size - 1]
+  @halves += service.worth.halves - ticket.service.worth.halves
+  ticket.service = service
+  ticket.end = max(ticket.start + service.minutes, now)
+}

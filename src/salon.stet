@@ -71,6 +71,16 @@ pub fn Salon.seat(edit self, visit_id: Size, visit: Visit, technician: Size, now
   @stop_expecting(visit_id, visit)
 }
 
+// A change is refused if the technician doesn't do the new service.
+pub fn Salon.change_services(edit self, visits: [Visit], now: Int) {
+  for edit station in @stations {
+    ticket = station.row.in_chair(now) else continue
+    change = visits[ticket.visit].changes.first_where(each => ticket.start + each.after == now)
+      else continue
+    if station.technician.does(change.service) { station.row.change_service(change.service, now) }
+  }
+}
+
 // Call this once a customer has been seated or has left, to free the time that she had booked.
 pub fn Salon.stop_expecting(edit self, visit_id: Size, visit: Visit) {
   if visit.kind is :appointment(technician) {
