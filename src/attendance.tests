@@ -10,7 +10,7 @@ fn working_after(punches: [Str]) -> List<Text> {
     {punches.map(punch => "09:00 {punch}").join("\n")}
     """)
 
-  var book = TurnBook.open(), on_floor = List<Size>()
+  var book = TurnBook.open(day.technicians), on_floor = List<Size>()
   for punch in day.punches { on_floor = record(edit book, day, punch) }
   on_floor.map(technician => day.technicians[technician].name)
 }

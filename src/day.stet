@@ -52,12 +52,14 @@ pub data Visit {
   changes: List<Change> = [],
 }
 
-pub fn Visit.accepts(self, technician: Size) -> Bool {
+pub fn Visit.wanted(self) -> Size? {
   match @kind {
-    :ordinary => true
-    :request(wanted) | :appointment(wanted) => technician == wanted
+    :ordinary => none
+    :request(technician) | :appointment(technician) => technician
   }
 }
+
+pub fn Visit.accepts(self, technician: Size) -> Bool { (@wanted() else technician) == technician }
 
 // The last minute at which she can still be seated.
 pub fn Visit.leaves(self) -> Minute {

@@ -1,15 +1,16 @@
 """Answers the port in old_book.stet by calling legacy/turnbook.py."""
 import turnbook
-from stet import PunchKind, RefusedPunch
+from stet import PunchKind, RefusedPunch, Worth
 
 
 class TurnBook:
-    def __init__(self):
-        self._attendance = turnbook.Attendance()
+    def __init__(self, book):
+        self._book = book
+        self._attendance = book.attendance
 
     @staticmethod
-    def open():
-        return TurnBook()
+    def open(staff):
+        return TurnBook(turnbook.TurnBook({each.name: set(each.skills) for each in staff}))
 
     def punch(self, technician, kind):
         record = {
@@ -25,3 +26,8 @@ class TurnBook:
 
     def on_floor(self):
         return self._attendance.on_floor()
+
+    def assign(self, service, worth, wanted, busy):
+        if wanted is not None:
+            return self._book.assign_own_customer(wanted, set(busy))
+        return self._book.assign_walk_in(service, worth == Worth.half_turn, set(busy))

@@ -1,5 +1,5 @@
 // The older turn book, which is legacy/turnbook.py. old_book.py answers the port.
-import ./day { PunchKind }
+import ./day { PunchKind, Technician, Worth }
 
 pub foreign type TurnBook
 
@@ -9,9 +9,12 @@ pub data RefusedPunch { reason: Text }
 pub data WrongAnswer { message: Text }
 
 pub port OldBook {
-  TurnBook.open() -> TurnBook
+  TurnBook.open(staff: [Technician]) -> TurnBook
   TurnBook.punch(edit self, technician: Str, kind: PunchKind) fails RefusedPunch
 
   // Who is clocked in and not on a break, in the order that they first clocked in today.
   TurnBook.on_floor(self) readonly -> List<Text>
+
+  // Returns who takes a customer and writes that down, or none if she has to wait.
+  TurnBook.assign(edit self, service: Str, worth: Worth, wanted: Text?, busy: [Text]) -> Text?
 }

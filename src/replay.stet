@@ -1,12 +1,15 @@
-// Plays a day a minute at a time.
+// Plays a day a minute at a time, in two salons side by side. They have the same customers and the
+// same attendance, but the old book runs one and the new book the other.
 import ./attendance
 import ./day { Day, Minute, minutes_per_day }
 import ./old_book { TurnBook }
+import ./old_turns
 import ./salon { Salon }
 
-pub data Replay { new: Salon }
+pub data Replay { old: Salon, new: Salon }
 
-// What's needed while the day is under way. `waiting` is in the order that customers are offered.
+// What's needed while the day is under way. `waiting` has the customers who are waiting in either
+// salon, in the order that they're offered.
 type Desk {
   book: TurnBook,
   replay: Replay,
@@ -17,7 +20,11 @@ type Desk {
 }
 
 pub fn play(day: Day) -> Replay {
-  var desk = Desk { book: TurnBook.open(), replay: Replay { new: Salon(day) } }
+  var desk = Desk {
+    book: TurnBook.open(day.technicians),
+    replay: Replay { old: Salon(day), new: Salon(day) },
+  }
+
   for now in 0..minutes_per_day {
     desk.replay.change_services(day, now)
     desk.record_punches(day, now)
@@ -31,7 +38,10 @@ pub fn play(day: Day) -> Replay {
   desk.replay
 }
 
-fn Replay.change_services(edit self, day: Day, now: Int) { @new.change_services(day.visits, now) }
+fn Replay.change_services(edit self, day: Day, now: Int) {
+  @old.change_services(day.visits, now)
+  @new.change_services(day.visits, now)
+}
 
 fn Desk.record_punches(edit self, day: Day, now: Minute) {
   while day.punches.get(@punches_done) is some(punch) and punch.time == now {
@@ -58,12 +68,31 @@ fn Desk.greet_arrivals(edit self, day: Day, now: Minute) {
 fn Desk.serve_waiting(edit self, day: Day, now: Minute) {
   for visit_id in replace(edit @waiting, []) {
     visit = day.visits[visit_id]
-    if @replay.new.whose_turn(visit, @on_floor, now) is some(technician) {
-      @replay.new.seat(visit_id, visit, technician, now)
-    } else if visit.leaves() == now {
+    @offer(day, visit_id, now)
+    if visit.leaves() == now {
+      @replay.old.stop_expecting(visit_id, visit)
       @replay.new.stop_expecting(visit_id, visit)
-    } else {
+    } else if not (@replay.old.has_seated(visit_id) and @replay.new.has_seated(visit_id)) {
       @waiting.push(visit_id)
     }
   }
+}
+
+// Offers a customer to each book that hasn't seated her yet.
+fn Desk.offer(edit self, day: Day, visit_id: Size, now: Minute) {
+  visit = day.visits[visit_id]
+  old_pick = if @replay.old.has_seated(visit_id) {
+    none
+  } else {
+    old_turns.assign(edit @book, day, @replay.old, visit, @on_floor, now)
+  }
+
+  new_pick = if @replay.new.has_seated(visit_id) {
+    none
+  } else {
+    @replay.new.whose_turn(visit, @on_floor, now)
+  }
+
+  if old_pick is some(technician) { @replay.old.seat(visit_id, visit, technician, now) }
+  if new_pick is some(technician) { @replay.new.seat(visit_id, visit, technician, now) }
 }

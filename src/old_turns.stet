@@ -1,0 +1,38 @@
+// Asks the Python book whose turn it is, and checks that its answer is possible.
+import ./day { Day, Minute, Visit }
+import ./old_book { TurnBook, WrongAnswer }
+import ./salon { Salon }
+
+// The old book doesn't look ahead, so an appointment is no obstacle here.
+fn could_start(salon: Salon, technician: Size, visit: Visit, now: Minute) -> Bool {
+  visit.accepts(technician)
+    and salon.stations[technician].obstacle(visit, now) is none | some(:would_be_late(_))
+}
+
+// Python is only asked once somebody could start, and not in every minute that a customer waits.
+pub fn assign(
+  edit book: TurnBook,
+  day: Day,
+  salon: Salon,
+  visit: Visit,
+  on_floor: [Size],
+  now: Minute,
+) -> Size? {
+  if not on_floor.any(technician => could_start(salon, technician, visit, now)) { return none }
+
+  wanted: Text? = visit.wanted().map(technician => day.technicians[technician].name)
+  var busy = List<Text>()
+  for station in salon.stations {
+    if station.row.in_chair(now) is not none { busy.push(station.technician.name) }
+  }
+
+  name = book.assign(visit.service.name, visit.service.worth, wanted, busy)
+    else fail WrongAnswer { message: "it left {visit.customer} waiting for no reason" }
+  if day.technician_named(name) is some(pick)
+      and on_floor.has(pick)
+      and could_start(salon, pick, visit, now) {
+    return pick
+  }
+
+  fail WrongAnswer { message: "it gave {visit.customer} to '{name}', who can't take her" }
+}
