@@ -55,6 +55,9 @@ class TurnBook:
         self._skills = skills
         self._rows = {name: Counter() for name in skills}
 
+    def marks(self, name, kind):
+        return self._rows[name][kind]
+
     def turns(self, name):
         """A half turn only counts once there's a second one to go with it."""
         row = self._rows[name]

@@ -14,6 +14,11 @@ pub const staff = """
 
 pub fn day_of(events: [Str]) -> Day { day_file.parse(staff + events.join("\n")) }
 
+// Linh and then Mai clock in at 09:00.
+pub fn opening_with(events: [Str]) -> Day {
+  day_of(["09:00 in Linh\n09:00 in Mai", events.join("\n")])
+}
+
 // Says who had each customer and when, as in "Linh 09:00".
 pub fn seatings(day: Day, salon: Salon) -> List<Text> {
   List.filled_by(day.visits.size, visit_id => {

@@ -1,6 +1,6 @@
 """Answers the port in old_book.stet by calling legacy/turnbook.py."""
 import turnbook
-from stet import PunchKind, RefusedPunch, Worth
+from stet import PunchKind, RefusedPunch, Tally, Worth
 
 
 class TurnBook:
@@ -31,3 +31,14 @@ class TurnBook:
         if wanted is not None:
             return self._book.assign_own_customer(wanted, set(busy))
         return self._book.assign_walk_in(service, worth == Worth.half_turn, set(busy))
+
+    def tallies(self, technicians):
+        return [
+            Tally(
+                turns=self._book.turns(name),
+                has_odd_half=self._book.marks(name, turnbook.HALF) % 2 == 1,
+                missed_on_break=self._book.marks(name, turnbook.MISSED_ON_BREAK),
+                missed_unqualified=self._book.marks(name, turnbook.MISSED_UNQUALIFIED),
+            )
+            for name in technicians
+        ]

@@ -1,7 +1,10 @@
 // Asks the Python book whose turn it is, and checks that its answer is possible.
 import ./day { Day, Minute, Visit }
-import ./old_book { TurnBook, WrongAnswer }
+import ./old_book { Tally, TurnBook, WrongAnswer }
 import ./salon { Salon }
+
+// `tallies` has each technician's row as it stood before the pick was written down.
+pub data OldPick { technician: Size, tallies: List<Tally> }
 
 // The old book doesn't look ahead, so an appointment is no obstacle here.
 fn could_start(salon: Salon, technician: Size, visit: Visit, now: Minute) -> Bool {
@@ -17,7 +20,7 @@ pub fn assign(
   visit: Visit,
   on_floor: [Size],
   now: Minute,
-) -> Size? {
+) -> OldPick? {
   if not on_floor.any(technician => could_start(salon, technician, visit, now)) { return none }
 
   wanted: Text? = visit.wanted().map(technician => day.technicians[technician].name)
@@ -26,12 +29,15 @@ pub fn assign(
     if station.row.in_chair(now) is not none { busy.push(station.technician.name) }
   }
 
+  tallies = book.tallies(day.technicians.map(technician => technician.name))
+  if tallies.size != day.technicians.size { fail WrongAnswer { message: "it has the wrong rows" } }
+
   name = book.assign(visit.service.name, visit.service.worth, wanted, busy)
     else fail WrongAnswer { message: "it left {visit.customer} waiting for no reason" }
   if day.technician_named(name) is some(pick)
       and on_floor.has(pick)
       and could_start(salon, pick, visit, now) {
-    return pick
+    return OldPick { technician: pick, tallies }
   }
 
   fail WrongAnswer { message: "it gave {visit.customer} to '{name}', who can't take her" }

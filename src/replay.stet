@@ -1,12 +1,14 @@
 // Plays a day a minute at a time, in two salons side by side. They have the same customers and the
 // same attendance, but the old book runs one and the new book the other.
 import ./attendance
+import ./causes { Parting }
 import ./day { Day, Minute, minutes_per_day }
 import ./old_book { TurnBook }
 import ./old_turns
 import ./salon { Salon }
 
-pub data Replay { old: Salon, new: Salon }
+// `partings` has each visit that the books didn't give to the same technician at the same time.
+pub data Replay { old: Salon, new: Salon, partings: Map<Size, Parting> = Map() }
 
 // What's needed while the day is under way. `waiting` has the customers who are waiting in either
 // salon, in the order that they're offered.
@@ -81,18 +83,23 @@ fn Desk.serve_waiting(edit self, day: Day, now: Minute) {
 // Offers a customer to each book that hasn't seated her yet.
 fn Desk.offer(edit self, day: Day, visit_id: Size, now: Minute) {
   visit = day.visits[visit_id]
-  old_pick = if @replay.old.has_seated(visit_id) {
-    none
-  } else {
+  waits_in_old = not @replay.old.has_seated(visit_id)
+  waits_in_new = not @replay.new.has_seated(visit_id)
+  old_pick = if waits_in_old {
     old_turns.assign(edit @book, day, @replay.old, visit, @on_floor, now)
-  }
-
-  new_pick = if @replay.new.has_seated(visit_id) {
-    none
   } else {
-    @replay.new.whose_turn(visit, @on_floor, now)
+    none
   }
 
-  if old_pick is some(technician) { @replay.old.seat(visit_id, visit, technician, now) }
+  new_pick = if waits_in_new { @replay.new.whose_turn(visit, @on_floor, now) } else { none }
+
+  if waits_in_old
+      and waits_in_new
+      and causes.find(day, visit, @replay.old, old_pick, @replay.new, new_pick, now)
+        is some(cause) {
+    @replay.partings[visit_id] = Parting { time: now, cause }
+  }
+
+  if old_pick is some(pick) { @replay.old.seat(visit_id, visit, pick.technician, now) }
   if new_pick is some(technician) { @replay.new.seat(visit_id, visit, technician, now) }
 }

@@ -1,9 +1,6 @@
 import ./day { clock }
-import ./helpers { day_of, seatings }
+import ./helpers { day_of, opening_with, seatings }
 import ./old_book { OldBook, WrongAnswer }
-
-// Linh and then Mai clock in at 09:00.
-fn opening_with(events: [Str]) -> Day { day_of(["09:00 in Linh\n09:00 in Mai", events.join("\n")]) }
 
 fn by_new_book(events: [Str]) -> List<Text> {
   day = opening_with(events)
@@ -174,10 +171,12 @@ test "an impossible pick from the old book is refused" {
     ("Mai", "09:00 walk-in Ana: Acrylic"),
     ("Mai", "09:00 walk-in Ana: Gel, asks for Linh"),
     ("Mai", "09:00 break Mai\n09:00 walk-in Ana: Gel"),
-    ("Mai", "09:00 walk-in Ana: Gel\n09:01 walk-in Bea: Gel"),
+    ("Linh", "09:00 walk-in Ana: Gel\n09:01 walk-in Bea: Gel"),
   )
-  for _ in 0..2 { OldBook.assign.answer_next(pick) }
-  expect by_old_book([events]) fails WrongAnswer { .. }
+  visits = opening_with([events]).visits
+  for _ in visits { OldBook.assign.answer_next(pick) }
+  refusal = "it gave {visits[visits.size - 1].customer} to '{pick}', who can't take her"
+  expect by_old_book([events]) fails WrongAnswer { message } and message == refusal
 }
 
 test "the old book can't leave a customer waiting while someone could take her" {

@@ -1,0 +1,119 @@
+// Works out why the books treat a customer differently, at the moment that they first do.
+import ./day { Day, Minute, Visit }
+import ./old_book { Tally, WrongAnswer }
+import ./old_turns { OldPick }
+import ./row { Row, Ticket }
+import ./salon { Appointment, Salon, Seating }
+
+// Each of the ways that a technician's two counts can come apart.
+pub type Source = half_turns | requests | appointments | breaks | skills | changes | earlier_turns
+
+// How many more halves the new book counts than the old, from one source.
+pub data Gap { source: Source, halves: Int }
+
+// A technician's count in each book, in halves. The gaps lead from the old one to the new one.
+pub data Counts { technician: Size, old: Int, new: Int, gaps: List<Gap> }
+
+pub type Cause =
+  | would_be_late(technician: Size, Appointment)  // The old book's pick had no time for her.
+  | busy_in_new(Seating)                          // The old book's pick had another customer.
+  | busy_in_old(Seating)                          // The new book's pick had another customer.
+  | counts(old_pick: Counts, new_pick: Counts)    // Both picks could have taken her in both books.
+
+pub data Parting { time: Minute, cause: Cause }
+
+// Returns none if the books agree. The customer has to be waiting in both salons.
+pub fn find(
+  day: Day,
+  visit: Visit,
+  old_salon: Salon,
+  old_pick: OldPick?,
+  new_salon: Salon,
+  new_pick: Size?,
+  now: Minute,
+) -> Cause? {
+  claim if succeeds { (result is none) == (old_pick?.technician == new_pick) }
+
+  if old_pick?.technician == new_pick { return none }
+
+  if old_pick?.technician is some(technician)
+      and new_salon.stations[technician].obstacle(visit, now) is some(obstacle) {
+    return match obstacle {
+      :busy(ticket) => :busy_in_new(Seating { technician, ticket })
+      :would_be_late(appointment) => :would_be_late(technician, appointment)
+      :unqualified => panic("skills are the same in both salons")
+    }
+  }
+
+  technician = new_pick else panic("the new book picks someone when the old book's pick is able")
+  if old_salon.stations[technician].row.in_chair(now) is some(ticket) {
+    return :busy_in_old(Seating { technician, ticket })
+  }
+
+  pick = old_pick else panic("the old book picks someone when the new book's pick is free")
+  old_choice = counts(day, pick.technician, pick.tallies, old_salon, new_salon)
+  new_choice = counts(day, technician, pick.tallies, old_salon, new_salon)
+  if old_choice.old > new_choice.old or deciding_sources(old_choice, new_choice).is_empty() {
+    fail WrongAnswer { message: "it didn't give {visit.customer} to the fewest turns" }
+  }
+
+  :counts(old_choice, new_choice)
+}
+
+// Returns the sources that moved the old book's pick back in line, compared with the new book's.
+pub fn deciding_sources(old_pick: Counts, new_pick: Counts) -> List<Source> {
+  Source.all.filter(source => old_pick.gap(source) > new_pick.gap(source))
+}
+
+fn Counts.gap(self, source: Source) -> Int {
+  @gaps.sum(gap => if gap.source == source { gap.halves } else { 0 })
+}
+
+fn counts(
+  day: Day,
+  technician: Size,
+  tallies: [Tally],
+  old_salon: Salon,
+  new_salon: Salon,
+) -> Counts {
+  claim if succeeds {
+    result.old + result.gaps.sum(gap => gap.halves) == result.new
+  }
+
+  tally = tallies[technician]
+  old_row = old_salon.stations[technician].row
+  new_halves = new_salon.halves(technician)
+  gaps = Source.all
+    .map(source => Gap { source, halves: gap_from(source, day, tally, old_row, new_halves) })
+    .filter(gap => gap.halves != 0)
+  if 2 * tally.turns + gaps.sum(gap => gap.halves) != new_halves {
+    fail WrongAnswer { message: "its count for {day.technicians[technician].name} doesn't add up" }
+  }
+
+  Counts { technician, old: 2 * tally.turns, new: new_halves, gaps }
+}
+
+// The rules' gaps recount the old salon's work by the new rules. What's left after those comes from
+// her having had different customers in the two salons.
+fn gap_from(source: Source, day: Day, tally: Tally, old_row: Row, new_halves: Int) -> Int {
+  match source {
+    :half_turns => if tally.has_odd_half { 1 } else { 0 }
+    :breaks => -2 * tally.missed_on_break
+    :skills => -2 * tally.missed_unqualified
+    :requests | :appointments | :changes => old_row.tickets.sum(ticket => {
+      unwritten = unwritten_work(day.visits[ticket.visit], ticket)
+      if unwritten.source == source { unwritten.halves } else { 0 }
+    })
+    :earlier_turns => new_halves - old_row.halves
+  }
+}
+
+// The part of a ticket that the old book never wrote down.
+fn unwritten_work(visit: Visit, ticket: Ticket) -> Gap {
+  halves = ticket.service.worth.halves
+  match visit.kind {
+    :ordinary => Gap { source: :changes, halves: halves - visit.service.worth.halves }
+    :request(_) => Gap { source: :requests, halves }
+    :appointment(_) => Gap { source: :appointments, halves }
+  }
+}
