@@ -5,7 +5,7 @@ import ./old_book { TurnBook, WrongAnswer }
 
 // Records a punch, and returns who is on the floor after it, in the order that breaks ties.
 pub fn record(edit book: TurnBook, day: Day, punch: Punch) -> List<Size> {
-  book.punch(day.technicians[punch.technician].name, punch.kind) catch e {
+  book.punch(day.name_of(punch.technician), punch.kind) catch e {
     fail BadLine { line: punch.line, message: e.reason }
   }
 

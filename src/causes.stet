@@ -87,7 +87,7 @@ fn counts(
     .map(source => Gap { source, halves: gap_from(source, day, tally, old_row, new_halves) })
     .filter(gap => gap.halves != 0)
   if 2 * tally.turns + gaps.sum(gap => gap.halves) != new_halves {
-    fail WrongAnswer { message: "its count for {day.technicians[technician].name} doesn't add up" }
+    fail WrongAnswer { message: "its count for {day.name_of(technician)} doesn't add up" }
   }
 
   Counts { technician, old: 2 * tally.turns, new: new_halves, gaps }

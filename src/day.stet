@@ -71,6 +71,8 @@ pub fn Visit.leaves(self) -> Minute {
 // position in these lists.
 pub data Day { technicians: List<Technician>, punches: List<Punch>, visits: List<Visit> }
 
+pub fn Day.name_of(self, technician: Size) -> Str { @technicians[technician].name }
+
 pub fn Day.technician_named(self, name: Str) -> Size? {
   @technicians.find_where(technician => technician.name == name)
 }

@@ -1,0 +1,117 @@
+// Puts one differing turn into words.
+import ./causes { Counts, Parting, Source }
+import ./day { Day, Visit, clock }
+import ./salon { Seating }
+import ./takings { Turn }
+import ./wording { customer, dollars, signed_dollars, signed_turn_count, turn_count }
+
+table label(source: Source) -> Str {
+  :half_turns    => "half turns"
+  :requests      => "requests"
+  :appointments  => "appointments counted"
+  :breaks        => "breaks"
+  :skills        => "passed over for skills"
+  :changes       => "changes in the chair"
+  :earlier_turns => "earlier differences"
+}
+
+pub fn turn(day: Day, turn: Turn, parting: Parting) -> Text {
+  visit = day.visits[turn.visit]
+  lines = [
+    "{customer(day, turn.visit)}, {arrival(day, visit)}",
+    "Old book: {outcome(day, visit, turn.old)}",
+    "New book: {outcome(day, visit, turn.new)}",
+    "Why:      {why(day, visit, parting).join("\n            ")}",
+    "Takings:  {effects(day, turn)}",
+  ]
+  lines.join("\n  ") + "\n"
+}
+
+fn arrival(day: Day, visit: Visit) -> Text {
+  how = match visit.kind {
+    :ordinary => "walk-in"
+    :request(technician) => "walk-in asking for {day.name_of(technician)}"
+    :appointment(technician) => "appointment with {day.name_of(technician)}"
+  }
+
+  "{clock(visit.arrives)} {how}, {visit.service.name}"
+}
+
+fn outcome(day: Day, visit: Visit, seating: Seating?) -> Text {
+  seated = seating else {
+    return if visit.patience is none {
+      "never seated"
+    } else {
+      "left unserved at {clock(visit.leaves())}"
+    }
+  }
+
+  technician = day.technicians[seated.technician]
+  service = seated.ticket.service
+  var text = "{technician.name} at {clock(seated.ticket.start)}"
+  if service != visit.service { text.add(", changed to {service.name}") }
+  text.add(", {dollars(service.price)}")
+  for change in visit.changes {
+    if not technician.does(change.service) { text.add(" (doesn't do {change.service.name})") }
+  }
+
+  text
+}
+
+fn why(day: Day, visit: Visit, parting: Parting) -> List<Text> {
+  now = clock(parting.time)
+  match parting.cause {
+    :would_be_late(technician, appointment) => [
+      "Upcoming appointment.",
+      "Starting at {now}, {day.name_of(technician)} would finish at "
+        + "{clock(parting.time + visit.service.minutes)}, and "
+        + "{customer(day, appointment.visit)} is booked for {clock(appointment.time)}.",
+    ]
+    :busy_in_new(seating) => knock_on(day, now, seating, free_in: "old", busy_in: "new")
+    :busy_in_old(seating) => knock_on(day, now, seating, free_in: "new", busy_in: "old")
+    :counts(old_pick, new_pick) => count_lines(day, now, old_pick, new_pick)
+  }
+}
+
+fn knock_on(day: Day, now: Str, seating: Seating, free_in: Str, busy_in: Str) -> List<Text> {
+  [
+    "Knock-on from {customer(day, seating.ticket.visit)}.",
+    "At {now} {day.name_of(seating.technician)} was free in the {free_in} book, but had that "
+      + "customer in the {busy_in}.",
+  ]
+}
+
+fn count_lines(day: Day, now: Str, old_pick: Counts, new_pick: Counts) -> List<Text> {
+  sources = causes.deciding_sources(old_pick, new_pick).map(source => label(source))
+  var lines: List<Text> = [
+    "Turn counts at {now}: {sources.join(", ")}.",
+    count_line(day, old_pick),
+    count_line(day, new_pick),
+  ]
+  if old_pick.old == new_pick.old { lines.push(tie_line(day, "old", old_pick.technician)) }
+  if old_pick.new == new_pick.new { lines.push(tie_line(day, "new", new_pick.technician)) }
+  lines
+}
+
+fn count_line(day: Day, counts: Counts) -> Text {
+  gaps = counts.gaps.map(gap => "{signed_turn_count(gap.halves)} {label(gap.source)}")
+  details = if gaps.is_empty() { "" } else { " ({gaps.join(", ")})" }
+  "{day.name_of(counts.technician)}: old {turn_count(counts.old)}, new {turn_count(counts.new)}{details}"
+}
+
+fn tie_line(day: Day, book: Str, winner: Size) -> Text {
+  "The {book} book's tie went to {day.name_of(winner)}, who clocked in first."
+}
+
+fn effects(day: Day, turn: Turn) -> Text {
+  if not turn.changes_hands() { return "no change" }
+
+  var technicians = List<Size>()
+  if turn.old is some(seating) { technicians.push(seating.technician) }
+  if turn.new is some(seating) { technicians.push_unique(seating.technician) }
+
+  var parts = technicians.map(each => "{day.name_of(each)} {signed_dollars(turn.effect(each))}")
+  total = technicians.sum(each => turn.effect(each))
+  if total != 0 { parts.push("the salon {signed_dollars(total)}") }
+  parts.join(", ")
+}
