@@ -2,22 +2,37 @@
 import cli
 import io
 import system
-import ./day_file
+import ./day_file { BadLine }
+import ./old_book { WrongAnswer }
+import ./replay
+import ./report
+import ./takings
 
-// Reads a day at a nail salon.
+// Replays a nail salon's day through the old turn book and the new one, and explains each turn that
+// differs.
 data Options { day: cli.File }
 
 Options is cli.Cli { day as "DAY" }
 
 type Failure { exit_code: u8, message: Text }
 
+fn output_for(text: Str) -> Text {
+  day = day_file.parse(text)
+  report.comparison(day, takings.turns(day, replay.play(day)))
+}
+
 fn run(options: Options) {
   text = io.read_text(options.day.path()) catch e { fail Failure { exit_code: 2, message: "{e}" } }
-  day = day_file.parse(text) catch e {
-    fail Failure { exit_code: 1, message: "line {e.line}: {e.message}" }
+  output = output_for(text) catch e {
+    fail match e {
+      BadLine(bad) => Failure { exit_code: 1, message: "line {bad.line}: {bad.message}" }
+      WrongAnswer(wrong) => Failure {
+        exit_code: 4,
+        message: "the old book is wrong: {wrong.message}",
+      }
+    }
   }
 
-  output = "{day.visits.size.with_noun("customer", "customers")}\n"
   io.with_stdout(add => add(output)) catch e {
     fail Failure { exit_code: 3, message: "the output is incomplete: {e}" }
   }

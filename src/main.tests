@@ -1,11 +1,16 @@
 // These tests run the real main on a simulated machine.
 import server/scenarios { CommandResult, run_command, write_file }
+import ./old_book { OldBook }
 
 const morning = """
   service Gel: 45 min, $40, full turn
   technician Linh: Gel
+  technician Mai: Gel
   09:00 in Linh
-  09:05 walk-in Ana: Gel
+  09:00 in Mai
+  09:00 walk-in Ana: Gel
+  09:50 walk-in Bea: Gel
+  10:00 appointment Zoe: Gel, with Mai
 
   """
 
@@ -13,9 +18,53 @@ fn with_tool(scene: fn()) {
   scenarios.run(main, autostart: false, files: [("morning", morning)], scene)
 }
 
-test "a day is read" with scenarios {
+test "a day is compared" with scenarios {
   with_tool(() => {
-    expect run_command("morning") == CommandResult { stdout: "1 customer\n" }
+    expect run_command("morning") == CommandResult {
+      stdout: """
+        3 customers: 1 the same in both books, 1 in different hands, 1 only at a different time.
+
+        TAKINGS
+
+                   Old book  New book   Change
+        Linh         $40.00    $80.00  +$40.00
+        Mai          $80.00    $40.00  -$40.00
+        The salon   $120.00   $120.00    $0.00
+
+        WAITING
+
+                                   Old book  New book
+        Customers not served              0         0
+        Appointments started late         1         0
+
+        IN DIFFERENT HANDS
+
+        #2 Bea, 09:50 walk-in, Gel
+          Old book: Mai at 09:50, $40.00
+          New book: Linh at 09:50, $40.00
+          Why:      Upcoming appointment.
+                    Starting at 09:50, Mai would finish at 10:35, and #3 Zoe is booked for 10:00.
+          Takings:  Mai -$40.00, Linh +$40.00
+
+        SAME TECHNICIAN, DIFFERENT TIME
+
+        #3 Zoe, 10:00 appointment with Mai, Gel
+          Old book: Mai at 10:35, $40.00
+          New book: Mai at 10:00, $40.00
+          Why:      Knock-on from #2 Bea.
+                    At 10:00 Mai was free in the new book, but had that customer in the old.
+          Takings:  no change
+
+        """,
+    }
+  })
+}
+
+test "an empty day has nothing to explain" with scenarios {
+  with_tool(() => {
+    write_file("empty", "")
+    result = run_command("empty")
+    expect result.exit_code == 0 and result.stdout.starts_with("0 customers: 0 the same")
   })
 }
 
@@ -24,10 +73,30 @@ test "a mistake in the day exits with 1, and a missing file with 2" with scenari
     write_file("typo", morning + "09:10 in Lihn")
     expect run_command("typo") == CommandResult {
       exit_code: 1,
-      stderr: "whose-turn: line 5: no technician above is named 'Lihn'\n",
+      stderr: "whose-turn: line 9: no technician above is named 'Lihn'\n",
     }
 
     expect run_command("x")
       == CommandResult { exit_code: 2, stderr: "whose-turn: \"x\": no such file or folder\n" }
+  })
+}
+
+test "a punch that Python refuses exits with 1" with scenarios {
+  with_tool(() => {
+    write_file("twice", morning + "12:00 in Mai")
+    expect run_command("twice") == CommandResult {
+      exit_code: 1,
+      stderr: "whose-turn: line 9: Mai can't clock in while working\n",
+    }
+  })
+}
+
+test "a wrong answer from Python exits with 4, and prints no report" with scenarios {
+  OldBook.assign.answer_next("Nobody")
+  with_tool(() => {
+    expect run_command("morning") == CommandResult {
+      exit_code: 4,
+      stderr: "whose-turn: the old book is wrong: it gave Ana to 'Nobody', who can't take her\n",
+    }
   })
 }
