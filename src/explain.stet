@@ -8,9 +8,9 @@ import ./wording { customer, dollars, signed_dollars, signed_turn_count, turn_co
 table label(source: Source) -> Str {
   :half_turns    => "half turns"
   :requests      => "requests"
-  :appointments  => "appointments counted"
-  :breaks        => "breaks"
-  :skills        => "passed over for skills"
+  :appointments  => "appointments"
+  :breaks        => "passed over on a break"
+  :skills        => "passed over for a skill"
   :changes       => "changes in the chair"
   :earlier_turns => "earlier differences"
 }
@@ -83,20 +83,24 @@ fn knock_on(day: Day, now: Str, seating: Seating, free_in: Str, busy_in: Str) ->
 
 fn count_lines(day: Day, now: Str, old_pick: Counts, new_pick: Counts) -> List<Text> {
   sources = causes.deciding_sources(old_pick, new_pick).map(source => label(source))
-  var lines: List<Text> = [
-    "Turn counts at {now}: {sources.join(", ")}.",
-    count_line(day, old_pick),
-    count_line(day, new_pick),
-  ]
+  var lines: List<Text> = ["Turn counts at {now}: {sources.join(", ")}."]
+  lines.append(breakdown(day, old_pick))
+  lines.append(breakdown(day, new_pick))
   if old_pick.old == new_pick.old { lines.push(tie_line(day, "old", old_pick.technician)) }
   if old_pick.new == new_pick.new { lines.push(tie_line(day, "new", new_pick.technician)) }
   lines
 }
 
-fn count_line(day: Day, counts: Counts) -> Text {
-  gaps = counts.gaps.map(gap => "{signed_turn_count(gap.halves)} {label(gap.source)}")
-  details = if gaps.is_empty() { "" } else { " ({gaps.join(", ")})" }
-  "{day.name_of(counts.technician)}: old {turn_count(counts.old)}, new {turn_count(counts.new)}{details}"
+fn breakdown(day: Day, counts: Counts) -> List<Text> {
+  var lines: List<Text> = [
+    "{day.name_of(counts.technician)} had {turn_count(counts.old)} in the old book and "
+      + "{turn_count(counts.new)} in the new.",
+  ]
+  for gap in counts.gaps {
+    lines.push("  {signed_turn_count(gap.halves)} {label(gap.source)}")
+  }
+
+  lines
 }
 
 fn tie_line(day: Day, book: Str, winner: Size) -> Text {

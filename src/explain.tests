@@ -17,8 +17,9 @@ test "a turn that the counts decided shows both technicians' counts" {
       Old book: Linh at 10:00, changed to Acrylic, $60.00
       New book: Mai at 10:00, $40.00 (doesn't do Acrylic)
       Why:      Turn counts at 10:00: half turns.
-                Linh: old 0, new ½ (+½ half turns)
-                Mai: old 0, new 0
+                Linh had 0 in the old book and ½ in the new.
+                  +½ half turns
+                Mai had 0 in the old book and 0 in the new.
                 The old book's tie went to Linh, who clocked in first.
       Takings:  Linh -$60.00, Mai +$40.00, the salon -$20.00
 
