@@ -1,4 +1,4 @@
-// whose-turn DAY
+// whose-turn [--sheet] DAY
 import cli
 import io
 import system
@@ -6,24 +6,30 @@ import ./day_file { BadLine }
 import ./old_book { WrongAnswer }
 import ./replay
 import ./report
+import ./sheet
 import ./takings
 
 // Replays a nail salon's day through the old turn book and the new one, and explains each turn that
 // differs.
-data Options { day: cli.File }
+data Options {
+  day: cli.File,
+  sheet: Bool,  // list every customer and the closing counts, in place of the explanations
+}
 
 Options is cli.Cli { day as "DAY" }
 
 type Failure { exit_code: u8, message: Text }
 
-fn output_for(text: Str) -> Text {
+fn output_for(text: Str, options: Options) -> Text {
   day = day_file.parse(text)
-  report.comparison(day, takings.turns(day, replay.play(day)))
+  played = replay.play(day)
+  if options.sheet { return sheet.both_books(day, played) }
+  report.comparison(day, takings.turns(day, played))
 }
 
 fn run(options: Options) {
   text = io.read_text(options.day.path()) catch e { fail Failure { exit_code: 2, message: "{e}" } }
-  output = output_for(text) catch e {
+  output = output_for(text, options) catch e {
     fail match e {
       BadLine(bad) => Failure { exit_code: 1, message: "line {bad.line}: {bad.message}" }
       WrongAnswer(wrong) => Failure {

@@ -60,6 +60,26 @@ test "a day is compared" with scenarios {
   })
 }
 
+test "the sheet lists every customer, and the closing counts" with scenarios {
+  with_tool(() => {
+    write_file("day", morning + "10:10 walk-in Cy: Gel, waits 5 min")
+    expect run_command("--sheet day") == CommandResult {
+      stdout: """
+        Customer  Came   For  Old book          New book
+        #1 Ana    09:00  Gel  09:00-09:45 Linh  09:00-09:45 Linh
+        #2 Bea    09:50  Gel  09:50-10:35 Mai   09:50-10:35 Linh
+        #3 Zoe    10:00  Gel  10:35-11:20 Mai   10:00-10:45 Mai
+        #4 Cy     10:10  Gel  10:10-10:55 Linh  not served
+
+        Turns  Old book  New book
+        Linh   2         2
+        Mai    1         1
+
+        """,
+    }
+  })
+}
+
 test "an empty day has nothing to explain" with scenarios {
   with_tool(() => {
     write_file("empty", "")

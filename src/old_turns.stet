@@ -29,16 +29,21 @@ pub fn assign(
     if station.row.in_chair(now) is not none { busy.push(station.technician.name) }
   }
 
-  tallies = book.tallies(day.technicians.map(technician => technician.name))
-  if tallies.size != day.technicians.size { fail WrongAnswer { message: "it has the wrong rows" } }
-
+  rows_before = tallies(book, day)
   name = book.assign(visit.service.name, visit.service.worth, wanted, busy)
     else fail WrongAnswer { message: "it left {visit.customer} waiting for no reason" }
   if day.technician_named(name) is some(pick)
       and on_floor.has(pick)
       and could_start(salon, pick, visit, now) {
-    return OldPick { technician: pick, tallies }
+    return OldPick { technician: pick, tallies: rows_before }
   }
 
   fail WrongAnswer { message: "it gave {visit.customer} to '{name}', who can't take her" }
+}
+
+// Returns each technician's row as it stands.
+pub fn tallies(book: TurnBook, day: Day) -> List<Tally> {
+  rows = book.tallies(day.technicians.map(technician => technician.name))
+  if rows.size != day.technicians.size { fail WrongAnswer { message: "it has the wrong rows" } }
+  rows
 }

@@ -3,12 +3,18 @@
 import ./attendance
 import ./causes { Parting }
 import ./day { Day, Minute, minutes_per_day }
-import ./old_book { TurnBook }
+import ./old_book { Tally, TurnBook }
 import ./old_turns
 import ./salon { Salon }
 
 // `partings` has each visit that the books didn't give to the same technician at the same time.
-pub data Replay { old: Salon, new: Salon, partings: Map<Size, Parting> = Map() }
+// `old_tallies` has the old book's rows at the end of the day.
+pub data Replay {
+  old: Salon,
+  new: Salon,
+  partings: Map<Size, Parting> = Map(),
+  old_tallies: List<Tally> = [],
+}
 
 // What's needed while the day is under way. `waiting` has the customers who are waiting in either
 // salon, in the order that they're offered.
@@ -37,6 +43,7 @@ pub fn play(day: Day) -> Replay {
   // Nobody is seated after midnight, but someone in a chair can still change her mind.
   for now in minutes_per_day..2 * minutes_per_day { desk.replay.change_services(day, now) }
 
+  desk.replay.old_tallies = old_turns.tallies(desk.book, day)
   desk.replay
 }
 
