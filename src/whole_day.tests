@@ -1,0 +1,137 @@
+// Plays generated days, and the Saturday, through the program and through the model.
+import random
+import ./day { Day, Usd, clock }
+import ./day_file
+import ./helpers { staff }
+import ./model { Job, Model }
+import ./replay
+import ./report
+import ./salon { Salon }
+import ./takings
+
+const saturday: [u8] = embed "../examples/saturday.txt"
+
+// A busy three hours. Most times are multiples of five, so that ties and exact fits are common.
+fn random_day(seed: u64) -> Day {
+  var rng = random.new(seed)
+  opens = [0, 9 * 60, 21 * 60][rng.below(3)]
+  var lines: List<Text> = [staff, "technician Kim: Polish, Acrylic", "technician Rosa: Polish, Gel"]
+  for name in ["Linh", "Mai", "Kim", "Rosa"] {
+    var time = opens + 5 * rng.below(6), word = "in"
+    while time < opens + 180 {
+      lines.push("{clock(time)} {word} {name}")
+      time += 5 * rng.below(if word is "in" | "back" { 30 } else { 8 })
+      word = match word {
+        "out" => "in"
+        _ if rng.below(5) == 0 => "out"
+        "break" => "back"
+        else => "break"
+      }
+    }
+  }
+
+  for _ in 0..rng.below(25) {
+    time = opens + if rng.below(4) == 0 { rng.below(180) } else { 5 * rng.below(36) }
+    lines.push("{clock(time)} {random_visit(edit rng)}")
+  }
+
+  day_file.parse(lines.join("\n"))
+}
+
+fn random_visit(edit rng: random.Rng) -> Text {
+  services = ["Polish", "Polish", "Gel", "Acrylic"]
+  service = services[rng.below(4)]
+  other = if service == "Acrylic" { "Kim" } else { "Mai" }
+  wanted = ["Linh", other][rng.below(2)]
+  var text = match rng.below(7) {
+    0 => "appointment Ana: {service}, with {wanted}"
+    1 => "walk-in Ana: {service}, asks for {wanted}"
+    else => "walk-in Ana: {service}"
+  }
+
+  if rng.below(3) > 0 { text.add(", waits {5 * rng.below(9)} min") }
+  if rng.below(4) == 0 {
+    text.add(", changes to {["Gel", "Acrylic"][rng.below(2)]} after 10 min")
+    if rng.below(2) == 0 {
+      text.add(", changes to Polish after {[12, 15, 30][rng.below(3)]} min")
+    }
+  } else if rng.below(8) == 0 {
+    text.add(", changes to Polish after 5 min")
+  }
+
+  text
+}
+
+fn jobs_in(day: Day, salon: Salon) -> List<Job> {
+  var jobs = List<Job>()
+  for visit in 0..day.visits.size {
+    seating = salon.seating(visit) else continue
+    ticket = seating.ticket
+    jobs.push(Job {
+      visit,
+      technician: seating.technician,
+      start: ticket.start,
+      end: ticket.end,
+      service: ticket.service,
+    })
+  }
+
+  jobs
+}
+
+fn Model.job(self, visit: Int) -> Job? { @jobs.first_where(job => job.visit == visit) }
+
+fn Model.earned_by(self, technician: Int) -> Usd {
+  @jobs.filter(job => job.technician == technician).sum(job => job.service.price)
+}
+
+fn check_against_model(day: Day) {
+  played = replay.play(day)
+  old_book = model.play(day, :old_book)
+  new_book = model.play(day, :new_book)
+  expect jobs_in(day, played.old) == old_book.jobs.sorted_by(job => job.visit)
+  expect jobs_in(day, played.new) == new_book.jobs.sorted_by(job => job.visit)
+
+  turns = takings.turns(day, played)
+  text = report.comparison(day, turns)
+  for turn in turns {
+    differs = old_book.job(turn.visit) != new_book.job(turn.visit)
+    expect text.contains("\n#{turn.visit + 1} ") == differs
+
+    // A knock-on points to a turn that is itself explained, and that parted no later.
+    if turn.parting is some(parting) and parting.cause is :busy_in_old(held) | :busy_in_new(held) {
+      expect turns[held.ticket.visit].parting is some(earlier) and earlier.time <= parting.time
+    }
+  }
+
+  for id, technician in day.technicians {
+    expect 2 * played.old_tallies[id].turns == old_book.halves(id)
+    expect played.new.halves(id) == new_book.halves(id)
+    expect takings.of_technician(turns, id)
+      == takings.Takings { old: old_book.earned_by(id), new: new_book.earned_by(id) }
+    expect printed_effects(text, technician.name) == new_book.earned_by(id) - old_book.earned_by(id)
+  }
+}
+
+// Adds up what the report's explanations say that one technician gained or lost.
+fn printed_effects(text: Str, name: Str) -> Usd {
+  var total: Usd = 0
+  for line in text.lines() {
+    effects = line.strip_prefix("  Takings:  ") else continue
+    for effect in effects.split_text(", ") {
+      amount = effect.strip_prefix("{name} ") else continue
+      total += Usd.read(amount.replace("$", "").replace("+", "")) else panic("not an amount")
+    }
+  }
+
+  total
+}
+
+test "the Saturday agrees with the model" {
+  check_against_model(day_file.parse(saturday.utf8() else panic("it's text")))
+}
+
+test "any day agrees with the model, and each difference is explained" (seed: u64) {
+  set_time_limit(120s)
+  check_against_model(random_day(seed))
+}
