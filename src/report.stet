@@ -11,8 +11,10 @@ pub fn comparison(day: Day, turns: [Turn]) -> Text {
   retimed = turns.filter(turn => not turn.changes_hands() and turn.parting is not none)
   same = turns.size - moved.size - retimed.size
 
-  var text = "{turns.size.with_noun("customer", "customers")}: {same} the same in both books, "
-    + "{moved.size} in different hands, {retimed.size} only at a different time.\n"
+  var text = "{turns.size.with_noun("customer", "customers")}: "
+    + "{same.with_commas()} the same in both books, "
+    + "{moved.size.with_commas()} in different hands, "
+    + "{retimed.size.with_commas()} only at a different time.\n"
   text.add("\nTAKINGS\n\n{takings_table(day, turns)}")
   text.add("\nWAITING\n\n{waiting_table(day, turns)}")
   text.add(explanations(day, "IN DIFFERENT HANDS", moved))
