@@ -26,7 +26,7 @@ pub fn Row.in_chair(self, now: Int) -> read Ticket? {
 }
 
 pub fn Row.seat(edit self, visit: Size, service: Service, now: Minute) {
-  require @in_chair(now) is none
+  proved require @in_chair(now) is none
   claim @tickets
     == old @tickets + [Ticket { visit, start: now, end: now + service.minutes, service }]
   claim @halves == old @halves + service.worth.halves

@@ -46,10 +46,50 @@ pub fn Salon.seating(self, visit_id: Size) -> Seating? {
   Seating { technician: place.technician, ticket }
 }
 
+// Says in SPEC.md's terms who may take a customer. It shares no code with `Station.obstacle`.
+spec fn Salon.may_take(self, technician: Size, visit: Visit, now: Int) -> Bool {
+  station = @stations.get(technician) else return false
+  is_free = every ticket in station.row.tickets { ticket.end <= now }
+  is_qualified = station.technician.skills.has(visit.service.name)
+  can_finish = every next in station.appointments { now + visit.service.minutes <= next.time }
+  is_free and is_qualified and match visit.kind {
+    :ordinary => can_finish
+    :request(wanted) => technician == wanted and can_finish
+    :appointment(booked) => technician == booked
+  }
+}
+
+// Whether a technician's turn comes no later than that of the one at `place` on the floor.
+spec fn Salon.is_ahead(self, technician: Size, place: Int, on_floor: [Size]) -> Bool {
+  hers = @stations[technician].row.halves
+  theirs = @stations[on_floor[place]].row.halves
+  hers < theirs or (hers == theirs and on_floor[..place + 1].has(technician))
+}
+
 // `on_floor` is in the order that breaks ties.
 pub fn Salon.whose_turn(self, visit: Visit, on_floor: [Size], now: Minute) -> Size? {
+  // Nobody waits while a technician could take her.
+  claim if result is none {
+    every other in on_floor { not @may_take(other, visit, now) }
+  }
+
+  // She goes to the fewest turns among those who could, and a tie goes to the first on the sheet.
+  claim if result is some(chosen) { on_floor.has(chosen) and @may_take(chosen, visit, now) }
+  claim if result is some(chosen) {
+    every place, other in on_floor {
+      if @may_take(other, visit, now) { @is_ahead(chosen, place, on_floor) }
+    }
+  }
+
   var best: Size? = none
-  for technician in on_floor {
+  for at, technician in on_floor {
+    invariant if best is some(leader) { on_floor[..at].has(leader) }
+    invariant every place in 0..at {
+      if @may_take(on_floor[place], visit, now) {
+        best is some(leader) and @is_ahead(leader, place, on_floor)
+      }
+    }
+
     if not visit.accepts(technician) { continue }
     if @stations[technician].obstacle(visit, now) is not none { continue }
     if best is some(leader) and @halves(leader) <= @halves(technician) { continue }
@@ -62,7 +102,22 @@ pub fn Salon.whose_turn(self, visit: Visit, on_floor: [Size], now: Minute) -> Si
 pub fn Salon.halves(self, technician: Size) -> Int { @stations[technician].row.halves }
 
 pub fn Salon.seat(edit self, visit_id: Size, visit: Visit, technician: Size, now: Minute) {
-  require not @has_seated(visit_id), visit.accepts(technician)
+  require not @has_seated(visit_id)
+
+  // Whichever book picked, a customer gets someone who is free and does her service, and the one
+  // that she wanted.
+  proved require technician < @stations.size
+  proved require @stations[technician].row.in_chair(now) is none
+  proved require @stations[technician].technician.skills.has(visit.service.name)
+  proved require if visit.kind is :request(wanted) | :appointment(wanted) { technician == wanted }
+
+  // The turn is charged to the technician who takes it, and those passed over are left as they
+  // were.
+  claim @halves(technician) == (old self).halves(technician) + visit.service.worth.halves
+  claim @stations.size == (old @stations).size
+  claim every other in 0..@stations.size {
+    if other != technician { @stations[other].row == (old @stations)[other].row }
+  }
 
   edit row = @stations[technician].row
   position = row.tickets.size
@@ -83,6 +138,9 @@ pub fn Salon.change_services(edit self, visits: [Visit], now: Int) {
 
 // Call this once a customer has been seated or has left, to free the time that she had booked.
 pub fn Salon.stop_expecting(edit self, visit_id: Size, visit: Visit) {
+  claim @stations.size == (old @stations).size
+  claim every each in 0..@stations.size { @stations[each].row == (old @stations)[each].row }
+
   if visit.kind is :appointment(technician) {
     @stations[technician].appointments.retain(appointment => appointment.visit != visit_id)
   }
