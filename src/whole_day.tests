@@ -135,3 +135,41 @@ test "any day agrees with the model, and each difference is explained" (seed: u6
   set_time_limit(120s)
   check_against_model(random_day(seed))
 }
+
+test "under the new book, only a change in the chair lets a walk-in delay an appointment" (
+  seed: u64,
+) {
+  day = random_day(seed)
+  jobs = jobs_in(day, replay.play(day).new)
+  for job in jobs {
+    visit = day.visits[job.visit]
+    if visit.kind is :appointment(_) or not visit.changes.is_empty() { continue }
+    for other in day.visits {
+      if other.kind == :appointment(job.technician) {
+        expect not job.start <= other.arrives < job.end
+      }
+    }
+  }
+}
+
+test "in neither book is anyone given a customer on a break, or while clocked out" (seed: u64) {
+  day = random_day(seed)
+  played = replay.play(day)
+  for job in jobs_in(day, played.old) + jobs_in(day, played.new) {
+    punch =
+      day.punches.last_where(each => each.technician == job.technician and each.time <= job.start)
+    expect punch?.kind is some(:clock_in | :end_break)
+  }
+}
+
+test "a damaged Saturday is refused by its line, or else compared" (position: u16, new_byte: u8?) {
+  var bytes = copy saturday
+  index = Int(position) % bytes.size
+  if new_byte is some(byte) { bytes[index] = byte } else { _ = bytes.remove(index) }
+  {
+    day = day_file.parse(bytes.utf8_lossy())
+    expect report.comparison(day, takings.turns(day, replay.play(day))).contains("TAKINGS")
+  } catch day_file.BadLine(bad) {
+    expect 1 <= bad.line <= bytes.utf8_lossy().lines().size
+  }
+}
