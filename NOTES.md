@@ -15,3 +15,17 @@ SPEC.md says that the rules for half turns, requests and breaks are replaced, bu
 4. I never have two customers at once, and I'm never given one while I'm on a break or clocked out.
 5. A customer who asked for me, or booked with me, never goes to someone else.
 6. Every turn that differs between the books is explained, and the dollars in those explanations add up to the change in my takings.
+
+## Other rules
+- Finishing at the very minute of an appointment counts as finishing before it.
+- Every appointment is known from the start of the day. It holds its technician's time until the customer is seated or leaves, even if it's overdue.
+- Waiting appointments go first, and then walk-ins in order of arrival, requests included. A customer whom nobody can take doesn't hold up those behind her.
+- Within a minute, changes in the chair come first, then punches in the file's order, and then seating. A customer can still be seated in the last minute of her wait.
+- A technician who starts a break or clocks out finishes the customer in her chair. Neither book looks ahead to a break or to the end of a shift.
+- A technician who clocks out and in again keeps her count, and her place for ties.
+- In the old book, a lost turn is always a whole one. It's only lost when the walk-in is seated with someone further down the line, and never by a technician who is busy or clocked out.
+- A change to a service that the technician doesn't do is refused, and the customer keeps what she had. Otherwise she pays for the new service alone, which is timed from when she sat down, and ends at once if that time has passed.
+- Takings are the full prices of the services, with no tips or commission.
+- Nobody is seated after 23:59, but a service that's under way is finished and paid for.
+- A day is refused if a request or an appointment names someone who doesn't do the service, if a change doesn't fall during the service before it, or if a punch makes no sense, such as a break before clocking in.
+- A price is at most $1,000,000, and a length of time is at most a day.

@@ -1,3 +1,66 @@
 # Whose Turn at the Salon
 
-Replays a nail salon's day through an older Python turn book and its replacement. SPEC.md has the brief, and NOTES.md the rules.
+Nail technicians earn by the customer, so it matters who gets the next walk-in. This command replays a day through the salon's older Python turn book and through its replacement, and explains every turn that differs and what it does to each technician's takings. Attendance stays with the Python book, and both sets of rules read it from there.
+
+    stet build                                # needs Python 3.11 or later, and cc
+    tmp/main examples/saturday.txt            # the takings, and each differing turn
+    tmp/main --sheet examples/saturday.txt    # every customer in both books, and the closing counts
+
+Keep the folder main.foreign beside the program, since it holds the Python. This is one turn from [the Saturday's report](examples/saturday-report.txt):
+
+    #3 Carla, 10:20 walk-in, Manicure
+      Old book: Linh at 10:20, changed to Pedicure, $38.00
+      New book: Rosa at 10:20, changed to Pedicure, $38.00
+      Why:      Turn counts at 10:20: half turns.
+                Linh had 0 in the old book and ½ in the new.
+                  +½ half turns
+                Rosa had 0 in the old book and 0 in the new.
+                The old book's tie went to Linh, who clocked in first.
+      Takings:  Linh -$38.00, Rosa +$38.00
+
+Each book runs the whole day by itself, so one different turn leads to others. A *knock-on* names the customer who kept a technician busy in just one book. In a count, *earlier differences* is the part that comes from having had different customers.
+
+It exits with 1 for a mistake in the day, 2 for a wrong option or a file that can't be read, 3 if output was lost, and 4 if the Python book gives an impossible answer.
+
+## The two books
+In both, a walk-in goes to the free, qualified technician with the fewest turns, and a tie goes to whoever first clocked in. A customer who asked for someone, or booked with her, waits for her.
+
+| | Old book (legacy/turnbook.py) | New book (src/salon.stet) |
+|-|-|-|
+| A small service | Half a turn, which counts once there are two | Half a turn, which counts at once |
+| A request or an appointment | Isn't counted | Counts like any other customer |
+| Her turn comes during her break | She loses it | Costs nothing |
+| Her turn comes for a service that she doesn't do | She loses it | Costs nothing |
+| An appointment is coming up | Ignored | She only takes a walk-in, or a request, that she can finish by then |
+| A service is changed in the chair | The count stays as it was written | The count moves by the difference |
+
+## A day's file
+    # Services come before the technicians who do them, and those before the events.
+    service Manicure: 30 min, $22, half turn
+    service Gel: 50 min, $42.50, full turn
+    technician Linh: Manicure, Gel
+    technician Mai: Manicure
+
+    09:45 in Linh
+    09:50 in Mai
+    12:30 break Mai
+    13:00 back Mai
+    18:00 out Linh
+
+    10:00 walk-in Ana: Manicure, changes to Gel after 10 min
+    10:05 walk-in Bea: Gel, asks for Linh, waits 20 min
+    11:30 appointment Mrs Park: Gel, with Linh
+
+Events may be in any order, and times are on the 24-hour clock. A customer leaves once she has waited as long as `waits` says, or else at the end of the day. A change is timed from when she sits down, and there may be several. Names can be typed in any case, and can't have a comma or a colon.
+
+## How sure it is
+**Proved**
+- Given who's on the floor and the appointments still to come, the new book picks a free, qualified technician who can finish in time, with the fewest turns, and breaks a tie by the sheet's order. It picks nobody only if there's no such technician.
+- A technician's count in the new book is exactly the worth of her customers' services. Seating a customer adds to no other technician's count, so being passed over costs nothing.
+- Changing a service moves her count by exactly the difference, and leaves her earlier customers alone.
+- In either book, nobody has two customers at once, and a customer is only seated with someone who does the service that she came for, and with the one that she asked for or booked, if any.
+- The turns that change hands add up to the whole change in each technician's takings.
+
+**Checked on every call**, since nothing is proved about Python: the old book's pick has to be on the floor, free, qualified and wanted. Where an explanation shows counts, their parts have to lead from the old count to the new one. Otherwise the command stops, and prints no report.
+
+**Only tested:** reading the file, attendance, the old book's rules, the waiting line, keeping the list of appointments, when a change takes effect, who is paid for a customer, and finding and wording the causes. Generated days and the Saturday are compared with a separate, plain model of both books. That test also checks that the report explains exactly the turns that differ, and that its printed dollars add up. A day of 10,000 customers and 60 technicians takes about two seconds.
