@@ -50,3 +50,58 @@ test "a customer who is lost to an appointment, and the appointment that she del
 
     """
 }
+
+test "a tie in the new book is credited to the new book's pick" {
+  expect explained(2, [
+    "09:00 walk-in Ana: Gel",
+    "09:00 walk-in Bea: Gel, asks for Mai",
+    "10:00 walk-in Cy: Gel",
+  ]) == """
+    #3 Cy, 10:00 walk-in, Gel
+      Old book: Mai at 10:00, $40.00
+      New book: Linh at 10:00, $40.00
+      Why:      Turn counts at 10:00: requests.
+                Mai had 0 in the old book and 1 in the new.
+                  +1 requests
+                Linh had 1 in the old book and 1 in the new.
+                The new book's tie went to Linh, who clocked in first.
+      Takings:  Mai -$40.00, Linh +$40.00
+
+    """
+}
+
+test "a turn on which the salon gains says so" {
+  expect explained(1, [
+    "10:50 walk-in Ana: Acrylic, waits 0 min",
+    "11:00 appointment Zoe: Gel, with Linh, waits 10 min",
+  ]) == """
+    #2 Zoe, 11:00 appointment with Linh, Gel
+      Old book: left unserved at 11:10
+      New book: Linh at 11:00, $40.00
+      Why:      Knock-on from #1 Ana.
+                At 11:00 Linh was free in the new book, but had that customer in the old.
+      Takings:  Linh +$40.00, the salon +$40.00
+
+    """
+}
+
+test "a customer who never gives up is never seated, whatever she came as" {
+  visit =
+    each("walk-in Cy: Acrylic", "walk-in Cy: Gel, asks for Linh", "appointment Cy: Gel, with Linh")
+  text = explained(2, [
+    "09:00 walk-in Ana: Polish",
+    "09:20 walk-in Bea: Polish, changes to Gel after 5 min",
+    "09:35 {visit}",
+    "09:40 out Linh",
+  ])
+  expect text.contains("Old book: never seated\n  New book: Linh at 09:35")
+}
+
+test "the upcoming appointment is her next one" {
+  text = explained(0, [
+    "10:50 walk-in Ana: Acrylic",
+    "11:00 appointment Yan: Polish, with Linh",
+    "11:30 appointment Zoe: Polish, with Linh",
+  ])
+  expect text.contains("Linh would finish at 12:05, and #2 Yan is booked for 11:00.")
+}
