@@ -1,13 +1,16 @@
 // A slow and obvious version of each book, written from README.md. It calls nothing of the
 // program's or of Python's, plays one book at a time, and recounts everything from its jobs.
-import ./day { Day, Service }
+import ./day { Day, Service, Usd }
 
 pub type Book = old_book | new_book
 
 pub data Job { visit: Int, technician: Int, start: Int, end: Int, service: Service }
 
-// `missed` has a technician once for each turn that she lost by being passed over.
-pub data Model { day: Day, book: Book, jobs: List<Job> = [], missed: List<Int> = [] }
+// A technician was passed over for this visit, either on a break or for a skill.
+pub data Miss { visit: Int, technician: Int, on_break: Bool }
+
+// `jobs` is in the order that the customers were seated.
+pub data Model { day: Day, book: Book, jobs: List<Job> = [], missed: List<Miss> = [] }
 
 pub fn play(day: Day, book: Book) -> Model {
   var model = Model { day, book }
@@ -55,7 +58,7 @@ fn Model.try_to_seat(edit self, id: Int, now: Int) {
     if punch.time <= now { in_line.push_unique(punch.technician) }
   }
 
-  var passed_over = List<Int>()
+  var passed_over = List<Miss>()
   for technician in in_line.sorted_by(each => @halves(each)) {
     punch = @day.punches.last_where(each => each.technician == technician and each.time <= now)
       else panic("she has clocked in")
@@ -64,13 +67,13 @@ fn Model.try_to_seat(edit self, id: Int, now: Int) {
     if @jobs.any(job => job.technician == technician and job.end > now) { continue }
     if @book is :new_book
         and visit.kind is not :appointment(_)
-        and @has_appointment_before(technician, now + visit.service.minutes, now) {
+        and @appointment_before(technician, now + visit.service.minutes, now) is not none {
       continue
     }
 
     if punch.kind is :start_break
         or not @day.technicians[technician].skills.has(visit.service.name) {
-      passed_over.push(technician)
+      passed_over.push(Miss { visit: id, technician, on_break: punch.kind is :start_break })
       continue
     }
 
@@ -87,17 +90,18 @@ fn Model.try_to_seat(edit self, id: Int, now: Int) {
   }
 }
 
-fn Model.has_appointment_before(self, technician: Int, end: Int, now: Int) -> Bool {
+// Returns her next appointment, if that's before `end`.
+pub fn Model.appointment_before(self, technician: Int, end: Int, now: Int) -> Int? {
   for id, visit in @day.visits {
     if visit.kind is :appointment(booked)
         and booked == technician
         and visit.arrives < end
         and @is_still_to_seat(id, now) {
-      return true
+      return id
     }
   }
 
-  false
+  none
 }
 
 pub fn Model.halves(self, technician: Int) -> Int {
@@ -108,5 +112,23 @@ pub fn Model.halves(self, technician: Int) -> Int {
 
   written = hers.map(job => @day.visits[job.visit]).filter(visit => visit.kind is :ordinary)
   small = written.count(visit => visit.service.worth is :half_turn)
-  2 * (written.size - small + small / 2 + @missed.count(each => each == technician))
+  2 * (written.size - small + small / 2 + @missed.count(miss => miss.technician == technician))
+}
+
+pub fn Model.job(self, visit: Int) -> Job? { @jobs.first_where(job => job.visit == visit) }
+
+pub fn Model.earned_by(self, technician: Int) -> Usd {
+  @jobs.filter(job => job.technician == technician).sum(job => job.service.price)
+}
+
+// Winds the day back to when a customer was offered at `now`. A job that was under way then keeps
+// the service and the end that it came to have.
+pub fn Model.when_offered(self, visit: Int, now: Int) -> Model {
+  jobs = @jobs.filter(job => (job.start, @place_in_line(job.visit)) < (now, @place_in_line(visit)))
+  missed = @missed.filter(miss => jobs.any(job => job.visit == miss.visit))
+  Model { day: @day, book: @book, jobs, missed }
+}
+
+fn Model.place_in_line(self, visit: Int) -> Int {
+  if @day.visits[visit].kind is :appointment(_) { visit } else { @day.visits.size + visit }
 }

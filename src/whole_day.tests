@@ -3,10 +3,12 @@ import random
 import ./day { Day, Usd, clock }
 import ./day_file
 import ./helpers { staff }
-import ./model { Job, Model }
+import ./model { Job }
+import ./model_report { Books }
 import ./replay
 import ./report
 import ./salon { Salon }
+import ./sheet
 import ./takings
 
 const saturday: [u8] = embed "../examples/saturday.txt"
@@ -79,12 +81,6 @@ fn jobs_in(day: Day, salon: Salon) -> List<Job> {
   jobs
 }
 
-fn Model.job(self, visit: Int) -> Job? { @jobs.first_where(job => job.visit == visit) }
-
-fn Model.earned_by(self, technician: Int) -> Usd {
-  @jobs.filter(job => job.technician == technician).sum(job => job.service.price)
-}
-
 fn check_against_model(day: Day) {
   played = replay.play(day)
   old_book = model.play(day, :old_book)
@@ -94,6 +90,10 @@ fn check_against_model(day: Day) {
 
   turns = takings.turns(day, played)
   text = report.comparison(day, turns)
+  books = Books { day, old: old_book, new: new_book }
+  expect_same_paragraphs(text, books.comparison())
+  expect_same_paragraphs(sheet.both_books(day, played), books.sheet())
+
   for turn in turns {
     differs = old_book.job(turn.visit) != new_book.job(turn.visit)
     expect text.contains("\n#{turn.visit + 1} ") == differs
@@ -111,6 +111,16 @@ fn check_against_model(day: Day) {
       == takings.Takings { old: old_book.earned_by(id), new: new_book.earned_by(id) }
     expect printed_effects(text, technician.name) == new_book.earned_by(id) - old_book.earned_by(id)
   }
+}
+
+// The model doesn't line up its columns, so the spaces between words aren't compared.
+fn expect_same_paragraphs(printed: Str, expected: [List<Text>]) {
+  paragraphs = printed.split_text("\n\n").list()
+  for index, paragraph in paragraphs {
+    expect expected.get(index) == paragraph.lines().map(line => line.words().list().join(" "))
+  }
+
+  expect paragraphs.size == expected.size
 }
 
 // Adds up what the report's explanations say that one technician gained or lost.
