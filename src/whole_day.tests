@@ -172,14 +172,28 @@ test "in neither book is anyone given a customer on a break, or while clocked ou
   }
 }
 
+fn check_refused_or_compared(text: Str) {
+  // The calls stay outside `expect`, which wouldn't let the `catch` see a punch that's refused.
+  printed = {
+    day = day_file.parse(text)
+    report.comparison(day, takings.turns(day, replay.play(day)))
+  } catch day_file.BadLine(bad) {
+    expect 1 <= bad.line <= text.lines().size
+    return
+  }
+
+  expect printed.contains("TAKINGS")
+}
+
 test "a damaged Saturday is refused by its line, or else compared" (position: u16, new_byte: u8?) {
   var bytes = copy saturday
   index = Int(position) % bytes.size
   if new_byte is some(byte) { bytes[index] = byte } else { _ = bytes.remove(index) }
-  {
-    day = day_file.parse(bytes.utf8_lossy())
-    expect report.comparison(day, takings.turns(day, replay.play(day))).contains("TAKINGS")
-  } catch day_file.BadLine(bad) {
-    expect 1 <= bad.line <= bytes.utf8_lossy().lines().size
-  }
+  check_refused_or_compared(bytes.utf8_lossy())
+}
+
+test "a Saturday whose damage only the attendance sheet notices is refused by its line" {
+  text = saturday.utf8_lossy().replace("19:00 out Kim", "9:00 out Kim")
+  check_refused_or_compared(text)
+  expect replay.play(day_file.parse(text)) fails day_file.BadLine { line: 37, .. }
 }
