@@ -108,14 +108,11 @@ fn tie_line(day: Day, book: Str, winner: Size) -> Text {
 }
 
 fn effects(day: Day, turn: Turn) -> Text {
-  if not turn.changes_hands() { return "no change" }
+  amounts = turn.effects()
+  if amounts.is_empty() { return "no change" }
 
-  var technicians = List<Size>()
-  if turn.old is some(seating) { technicians.push(seating.technician) }
-  if turn.new is some(seating) { technicians.push_unique(seating.technician) }
-
-  var parts = technicians.map(each => "{day.name_of(each)} {signed_dollars(turn.effect(each))}")
-  total = technicians.sum(each => turn.effect(each))
+  var parts = amounts.map(each => "{day.name_of(each.technician)} {signed_dollars(each.amount)}")
+  total = amounts.sum(each => each.amount)
   if total != 0 { parts.push("the salon {signed_dollars(total)}") }
   parts.join(", ")
 }
