@@ -2,7 +2,12 @@
 import ./day { Minute, Service }
 
 // The technician is free again at `end`.
-pub data Ticket { visit: Size, start: Int, end: Int, service: Service }
+pub data Ticket { visit: Size, start: Minute, end: Int, service: Service }
+
+// The same customer, who sat down at the same time, with another service.
+pub spec fn Ticket.changed_to(self, service: Service, now: Int) -> Ticket {
+  Ticket { ..self, service, end: max(@start + service.minutes, now) }
+}
 
 pub type Row { pub readonly tickets: List<Ticket> = [], pub readonly halves: Int = 0 }
   // Her count is the customers that she's had and nothing else, so being passed over can't add to
@@ -20,6 +25,7 @@ pub fn Row.new() -> Row { Row {} }
 // Returns the ticket of the customer who keeps her from taking another one now.
 pub fn Row.in_chair(self, now: Int) -> read Ticket? {
   claim (result is none) == every ticket in @tickets { ticket.end <= now }
+  claim if result is some(ticket) { @tickets.last() == ticket and ticket.end > now }
 
   last = try @tickets.last()
   if last.end > now { last } else { none }
@@ -40,7 +46,8 @@ pub fn Row.change_service(edit self, service: Service, now: Int) {
   require @in_chair(now) is some(ticket) and ticket.start <= now
   spec last = (old @tickets).size - 1
   claim @halves - old @halves == service.worth.halves - (old @tickets)[last].service.worth.halves
-  claim @tickets.size == last + 1 and @tickets[last].service == service
+  claim @tickets.size == last + 1
+    and @tickets[last] == (old @tickets)[last].changed_to(service, now)
   claim @tickets[..last] == (old @tickets)[..last]
 
   edit ticket = @tickets[@tickets.size - 1]

@@ -20,16 +20,65 @@ pub fn Station.obstacle(self, visit: Visit, now: Minute) -> Obstacle? {
   :would_be_late(try @appointments.first_where(appointment => appointment.time < end))
 }
 
+// A ticket once this minute's change is made, if one is due and the technician does that service.
+pub spec fn after_change(ticket: Ticket, who: Technician, visits: [Visit], now: Int) -> Ticket {
+  visit = visits.get(ticket.visit) else return ticket
+  change = visit.changes.first_where(each => ticket.start + each.after == now) else return ticket
+  is_made = now < ticket.end and who.skills.has(change.service.name)
+  if is_made { ticket.changed_to(change.service, now) } else { ticket }
+}
+
+// Whether a station is the one `before`, with this minute's change in the chair and nothing else.
+spec fn Station.is_after_change(self, before: Station, visits: [Visit], now: Int) -> Bool {
+  was = before.row.in_chair(now) else return self == before
+  ticket = after_change(was, before.technician, visits, now)
+  @row.halves - before.row.halves == ticket.service.worth.halves - was.service.worth.halves
+    and @row.tickets == before.row.tickets.with_item_at(before.row.tickets.size - 1, ticket)
+    and @technician == before.technician
+    and @appointments == before.appointments
+}
+
+// A change is refused if the technician doesn't do the new service.
+fn Station.change_service(edit self, visits: [Visit], now: Int) {
+  claim @is_after_change(old self, visits, now)
+
+  ticket = @row.in_chair(now) else return
+  change =
+    visits[ticket.visit].changes.first_where(each => ticket.start + each.after == now) else return
+  if @technician.does(change.service) { @row.change_service(change.service, now) }
+}
+
 // Where a visit's ticket is.
 data Place { technician: Size, position: Size }
 
 pub data Seating { technician: Size, ticket: Ticket }
 
 pub type Salon { pub readonly stations: List<Station>, places: Map<Size, Place> = Map() }
+  // A customer who has been seated has just one ticket, and her place leads to it. So she's counted
+  // once and pays once, and both are with the same technician.
+  claim every visit_id, place in @places {
+    place.technician < @stations.size
+      and @stations[place.technician].row.tickets.get(place.position)?.visit == visit_id
+  }
+  claim every technician, station in @stations {
+    every position, ticket in station.row.tickets {
+      @places.get(ticket.visit) == Place { technician, position }
+    }
+  }
 
 pub fn Salon.new(day: Day) -> Salon {
+  claim result.stations.size == day.technicians.size
+  claim every id, station in result.stations {
+    station.technician == day.technicians[id] and station.row.tickets.is_empty()
+  }
+
   var stations = day.technicians.map(technician => Station { technician, row: Row() })
   for visit_id, visit in day.visits {
+    invariant stations.size == day.technicians.size
+    invariant every id, station in stations {
+      station.technician == day.technicians[id] and station.row.tickets.is_empty()
+    }
+
     if visit.kind is :appointment(technician) {
       stations[technician].appointments.push(Appointment { visit: visit_id, time: visit.arrives })
     }
@@ -41,6 +90,13 @@ pub fn Salon.new(day: Day) -> Salon {
 pub fn Salon.has_seated(self, visit_id: Size) -> Bool { @places.has(visit_id) }
 
 pub fn Salon.seating(self, visit_id: Size) -> Seating? {
+  claim (result is not none) == @has_seated(visit_id)
+  claim if result is some(seated) {
+    seated.ticket.visit == visit_id
+      and seated.technician < @stations.size
+      and @stations[seated.technician].row.tickets.has(seated.ticket)
+  }
+
   place = try @places.get(visit_id)
   ticket = @stations[place.technician].row.tickets[place.position]
   Seating { technician: place.technician, ticket }
@@ -119,6 +175,16 @@ pub fn Salon.seat(edit self, visit_id: Size, visit: Visit, technician: Size, now
     if other != technician { @stations[other].row == (old @stations)[other].row }
   }
 
+  // It's this customer who is seated, and no other's seating changes.
+  claim @seating(visit_id) is some(seated)
+    and seated.technician == technician
+    and seated.ticket.start == now
+    and seated.ticket.end == now + visit.service.minutes
+    and seated.ticket.service == visit.service
+  claim every other: Size {
+    other == visit_id or @seating(other) == (old self).seating(other)
+  }
+
   edit row = @stations[technician].row
   position = row.tickets.size
   row.seat(visit_id, visit.service, now)
@@ -126,13 +192,28 @@ pub fn Salon.seat(edit self, visit_id: Size, visit: Visit, technician: Size, now
   @stop_expecting(visit_id, visit)
 }
 
-// A change is refused if the technician doesn't do the new service.
 pub fn Salon.change_services(edit self, visits: [Visit], now: Int) {
-  for edit station in @stations {
-    ticket = station.row.in_chair(now) else continue
-    change = visits[ticket.visit].changes.first_where(each => ticket.start + each.after == now)
-      else continue
-    if station.technician.does(change.service) { station.row.change_service(change.service, now) }
+  // Each change that's due is made, and moves that technician's count by exactly the difference.
+  claim @stations.size == (old @stations).size
+  claim every id, station in @stations { station.is_after_change((old @stations)[id], visits, now) }
+
+  // My count doesn't move unless a customer of my own changes her mind in this minute.
+  claim every id, before in old @stations {
+    @halves(id) == before.row.halves or any ticket in before.row.tickets {
+      visits.get(ticket.visit) is some(visit)
+        and any change in visit.changes { ticket.start + change.after == now }
+    }
+  }
+
+  for id, edit station in @stations {
+    invariant @stations.size == (old @stations).size
+    invariant every done in 0..id {
+      @stations[done].is_after_change((old @stations)[done], visits, now)
+    }
+
+    invariant every rest in id..@stations.size { @stations[rest] == (old @stations)[rest] }
+
+    station.change_service(visits, now)
   }
 }
 
@@ -140,6 +221,7 @@ pub fn Salon.change_services(edit self, visits: [Visit], now: Int) {
 pub fn Salon.stop_expecting(edit self, visit_id: Size, visit: Visit) {
   claim @stations.size == (old @stations).size
   claim every each in 0..@stations.size { @stations[each].row == (old @stations)[each].row }
+  claim every each: Size { @seating(each) == (old self).seating(each) }
 
   if visit.kind is :appointment(technician) {
     @stations[technician].appointments.retain(appointment => appointment.visit != visit_id)
