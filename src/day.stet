@@ -67,9 +67,30 @@ pub fn Visit.leaves(self) -> Minute {
   if @patience is some(patience) { min(@arrives + patience, last_minute) } else { last_minute }
 }
 
-// Punches and visits are in order of time. Elsewhere, a technician or a visit is known by its
-// position in these lists.
-pub data Day { technicians: List<Technician>, punches: List<Punch>, visits: List<Visit> }
+// Elsewhere, a technician or a visit is known by its position in these lists.
+pub type Day {
+  pub readonly technicians: List<Technician>,
+  pub readonly punches: List<Punch>,
+  pub readonly visits: List<Visit>,
+}
+  // Punches and visits are in order of time.
+  claim every later in 0..@punches.size {
+    every earlier in 0..later { @punches[earlier].time <= @punches[later].time }
+  }
+  claim every later in 0..@visits.size {
+    every earlier in 0..later { @visits[earlier].arrives <= @visits[later].arrives }
+  }
+
+// The sorts are stable, so the order that's given holds within a minute.
+pub fn Day.new(
+  take technicians: List<Technician>,
+  take punches: List<Punch>,
+  take visits: List<Visit>,
+) -> Day {
+  punches.sort_by(punch => punch.time)
+  visits.sort_by(visit => visit.arrives)
+  Day { technicians, punches, visits }
+}
 
 pub fn Day.name_of(self, technician: Size) -> Str { @technicians[technician].name }
 

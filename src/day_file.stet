@@ -13,7 +13,9 @@ fn mistake(message: Str) -> Mistake { Mistake { message } }
 
 // The maps' keys come from `unicode.name_key`, so that a name can be typed in any case.
 type Reader {
-  day: Day = Day { technicians: [], punches: [], visits: [] },
+  staff: List<Technician> = [],
+  punches: List<Punch> = [],
+  visits: List<Visit> = [],
   services: Map<Text, Service> = Map(),
   technicians: Map<Text, Size> = Map(),
 }
@@ -26,10 +28,7 @@ pub fn parse(text: Str) -> Day {
     }
   }
 
-  // The sorts are stable, so the file's order holds within a minute.
-  reader.day.punches.sort_by(punch => punch.time)
-  reader.day.visits.sort_by(visit => visit.arrives)
-  reader.day
+  Day(reader.staff, reader.punches, reader.visits)
 }
 
 fn Reader.read_line(edit self, line: Str, number: Int) {
@@ -78,16 +77,16 @@ fn Reader.add_technician(edit self, text: Str) {
 
   var skills = List<Text>()
   for skill in details { skills.push(@service(skill).name) }
-  @technicians[key] = @day.technicians.size
-  @day.technicians.push(Technician { name, skills })
+  @technicians[key] = @staff.size
+  @staff.push(Technician { name, skills })
 }
 
 fn Reader.add_event(edit self, time: Minute, text: Str, line: Int) {
   (word, rest) = first_word(text)
   if word is "walk-in" | "appointment" {
-    @day.visits.push(@visit(time, rest, is_booked: word == "appointment"))
+    @visits.push(@visit(time, rest, is_booked: word == "appointment"))
   } else if PunchKind.all.first_where(each => each.word == word) is some(kind) {
-    @day.punches.push(Punch { time, technician: @technician(rest), kind, line })
+    @punches.push(Punch { time, technician: @technician(rest), kind, line })
   } else {
     fail mistake("expected in, break, back, out, walk-in or appointment, not '{word}'")
   }
@@ -137,9 +136,7 @@ fn Reader.next_change(self, visit: Visit, text: Str) -> Change {
 
 fn Reader.qualified_technician(self, name: Str, service: Service) -> Size {
   technician = @technician(name)
-  if not @day.technicians[technician].does(service) {
-    fail mistake("{name} doesn't do {service.name}")
-  }
+  if not @staff[technician].does(service) { fail mistake("{name} doesn't do {service.name}") }
 
   technician
 }

@@ -4,13 +4,30 @@ import ./row { Row, Ticket }
 
 pub data Appointment { visit: Size, time: Minute }
 
-// `appointments` has those that are still to be seated, even if they're overdue, earliest first.
-pub data Station { technician: Technician, row: Row, appointments: List<Appointment> = [] }
+// `appointments` has those that are still to be seated, even if they're overdue.
+pub type Station {
+  pub readonly technician: Technician,
+  pub readonly row: Row,
+  pub readonly appointments: List<Appointment> = [],
+}
+  // The earliest is first.
+  claim every later in 0..@appointments.size {
+    every earlier in 0..later { @appointments[earlier].time <= @appointments[later].time }
+  }
 
 // Why a technician who is on the floor can't take a customer.
 pub type Obstacle = unqualified | busy(Ticket) | would_be_late(Appointment)
 
 pub fn Station.obstacle(self, visit: Visit, now: Minute) -> Obstacle? {
+  // An explanation passes this on, so it names the customer who is really in her chair, or else her
+  // very next appointment.
+  claim if result is some(:busy(ticket)) { @row.tickets.last() == ticket and now < ticket.end }
+  claim if result is some(:would_be_late(next)) {
+    @appointments.has(next)
+      and next.time < now + visit.service.minutes
+      and every other in @appointments { next.time <= other.time }
+  }
+
   if not @technician.does(visit.service) { return :unqualified }
   if @row.in_chair(now) is some(ticket) { return :busy(ticket) }
 
@@ -66,10 +83,22 @@ pub type Salon { pub readonly stations: List<Station>, places: Map<Size, Place> 
     }
   }
 
+// Whether the day has this appointment with this technician.
+pub spec fn is_booked(day: Day, technician: Size, appointment: Appointment) -> Bool {
+  day.visits.get(appointment.visit) is some(visit)
+    and visit.kind == :appointment(technician)
+    and visit.arrives == appointment.time
+}
+
 pub fn Salon.new(day: Day) -> Salon {
   claim result.stations.size == day.technicians.size
   claim every id, station in result.stations {
     station.technician == day.technicians[id] and station.row.tickets.is_empty()
+  }
+
+  // Each technician expects all of her own appointments, and no others.
+  claim every id: Size {
+    every each: Appointment { result.expects(id, each) == is_booked(day, id, each) }
   }
 
   var stations = day.technicians.map(technician => Station { technician, row: Row() })
@@ -79,12 +108,33 @@ pub fn Salon.new(day: Day) -> Salon {
       station.technician == day.technicians[id] and station.row.tickets.is_empty()
     }
 
+    invariant every id: Size {
+      every each: Appointment {
+        (id < stations.size and stations[id].appointments.has(each))
+          == (is_booked(day, id, each) and each.visit < visit_id)
+      }
+    }
+
     if visit.kind is :appointment(technician) {
       stations[technician].appointments.push(Appointment { visit: visit_id, time: visit.arrives })
     }
   }
 
   Salon { stations }
+}
+
+pub spec fn Salon.expects(self, technician: Size, appointment: Appointment) -> Bool {
+  technician < @stations.size and @stations[technician].appointments.has(appointment)
+}
+
+// Whether the salon expects the same appointments as `before`, apart from this visit.
+pub spec fn Salon.expects_all_but(self, before: Salon, visit_id: Size, visit: Visit) -> Bool {
+  every id: Size {
+    every each: Appointment {
+      is_hers = each.visit == visit_id and visit.kind == :appointment(id)
+      @expects(id, each) == (before.expects(id, each) and not is_hers)
+    }
+  }
 }
 
 pub fn Salon.has_seated(self, visit_id: Size) -> Bool { @places.has(visit_id) }
@@ -185,6 +235,9 @@ pub fn Salon.seat(edit self, visit_id: Size, visit: Visit, technician: Size, now
     other == visit_id or @seating(other) == (old self).seating(other)
   }
 
+  claim @expects_all_but(old self, visit_id, visit)
+  claim every id, before in old @stations { @stations[id].technician == before.technician }
+
   edit row = @stations[technician].row
   position = row.tickets.size
   row.seat(visit_id, visit.service, now)
@@ -219,8 +272,13 @@ pub fn Salon.change_services(edit self, visits: [Visit], now: Int) {
 
 // Call this once a customer has been seated or has left, to free the time that she had booked.
 pub fn Salon.stop_expecting(edit self, visit_id: Size, visit: Visit) {
+  // It takes out her appointment and no other, and changes nothing else.
+  claim @expects_all_but(old self, visit_id, visit)
   claim @stations.size == (old @stations).size
-  claim every each in 0..@stations.size { @stations[each].row == (old @stations)[each].row }
+  claim every id, before in old @stations {
+    @stations[id].row == before.row and @stations[id].technician == before.technician
+  }
+
   claim every each: Size { @seating(each) == (old self).seating(each) }
 
   if visit.kind is :appointment(technician) {
