@@ -1,10 +1,26 @@
 // Attendance isn't replaced. Both books learn who is working from the Python sheet.
-import ./day { Day, Punch }
+import ./day { Day, Punch, clock }
 import ./day_file { BadLine }
 import ./old_book { TurnBook, WrongAnswer }
 
 // Records a punch, and returns who is on the floor after it, in the order that breaks ties.
-pub fn record(edit book: TurnBook, day: Day, punch: Punch) -> List<Size> {
+pub fn record(edit book: TurnBook, day: Day, punch: Punch, was_on_floor: [Size]) -> List<Size> {
+  // A punch puts its technician on the floor or takes her off it, and moves nobody else.
+  claim if succeeds {
+    every id in 0..day.technicians.size {
+      result.has(id)
+        == if id == punch.technician {
+          punch.kind is :clock_in | :end_break
+        } else {
+          was_on_floor.has(id)
+        }
+    }
+  }
+
+  claim if succeeds {
+    every id in result { id < day.technicians.size }
+  }
+
   book.punch(day.name_of(punch.technician), punch.kind) catch e {
     fail BadLine { line: punch.line, message: e.reason }
   }
@@ -14,6 +30,15 @@ pub fn record(edit book: TurnBook, day: Day, punch: Punch) -> List<Size> {
     technician = day.technician_named(name)
       else fail WrongAnswer { message: "its sheet has '{name}', who isn't on the staff" }
     on_floor.push(technician)
+  }
+
+  for id, technician in day.technicians {
+    is_working = if id == punch.technician { punch.kind.starts_work } else { was_on_floor.has(id) }
+    if on_floor.has(id) != is_working {
+      fail WrongAnswer {
+        message: "its sheet is wrong about {technician.name} at {clock(punch.time)}",
+      }
+    }
   }
 
   on_floor

@@ -11,7 +11,7 @@ fn working_after(punches: [Str]) -> List<Text> {
     """)
 
   var book = TurnBook.open(day.technicians), on_floor = List<Size>()
-  for punch in day.punches { on_floor = record(edit book, day, punch) }
+  for punch in day.punches { on_floor = record(edit book, day, punch, on_floor) }
   on_floor.map(technician => day.technicians[technician].name)
 }
 
@@ -55,4 +55,18 @@ test "a punch that makes no sense is refused, with its line" {
 test "a stranger on the sheet is refused" {
   OldBook.on_floor.answer_next(["Zoe"])
   expect working_after(["in Linh"]) fails WrongAnswer { .. }
+}
+
+test "a sheet that disagrees with the punches is refused" {
+  (punch, sheet, wrong_about) = each<(Str, List<Text>, Str)>(
+    ("break Linh", ["Linh"], "Linh"),
+    ("out Linh", ["Linh"], "Linh"),
+    ("break Linh", ["Thảo"], "Thảo"),
+    ("in Thảo", ["Linh"], "Thảo"),
+    ("in Thảo", ["Thảo"], "Linh"),
+  )
+  OldBook.on_floor.answer_next(["Linh"])
+  OldBook.on_floor.answer_next(sheet)
+  expect working_after(["in Linh", punch]) fails WrongAnswer { message }
+    and message == "its sheet is wrong about {wrong_about} at 09:00"
 }

@@ -26,11 +26,11 @@ pub data Technician { name: Text, skills: List<Text> }
 
 pub fn Technician.does(self, service: Service) -> Bool { @skills.has(service.name) }
 
-pub table PunchKind | word: Str {
-  clock_in          | "in"
-  start_break       | "break"
-  end_break         | "back"
-  clock_out         | "out"
+pub table PunchKind | word: Str | starts_work: Bool {
+  clock_in          | "in"      | true
+  start_break       | "break"   | false
+  end_break         | "back"    | true
+  clock_out         | "out"     | false
 }
 
 // One entry on the attendance sheet. `line` is its line in the day's file, for messages.

@@ -54,7 +54,7 @@ fn Replay.change_services(edit self, day: Day, now: Int) {
 
 fn Desk.record_punches(edit self, day: Day, now: Minute) {
   while day.punches.get(@punches_done) is some(punch) and punch.time == now {
-    @on_floor = attendance.record(edit @book, day, punch)
+    @on_floor = attendance.record(edit @book, day, punch, @on_floor)
     @punches_done += 1
   }
 }
