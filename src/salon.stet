@@ -91,10 +91,9 @@ pub spec fn is_booked(day: Day, technician: Size, appointment: Appointment) -> B
 }
 
 pub fn Salon.new(day: Day) -> Salon {
-  claim result.stations.size == day.technicians.size
-  claim every id, station in result.stations {
-    station.technician == day.technicians[id] and station.row.tickets.is_empty()
-  }
+  claim result.has_staff_of(day)
+  claim every station in result.stations { station.row.tickets.is_empty() }
+  claim every visit_id: Size { result.seating(visit_id) is none }
 
   // Each technician expects all of her own appointments, and no others.
   claim every id: Size {
@@ -121,6 +120,11 @@ pub fn Salon.new(day: Day) -> Salon {
   }
 
   Salon { stations }
+}
+
+pub spec fn Salon.has_staff_of(self, day: Day) -> Bool {
+  @stations.size == day.technicians.size
+    and every id, station in @stations { station.technician == day.technicians[id] }
 }
 
 pub spec fn Salon.expects(self, technician: Size, appointment: Appointment) -> Bool {
@@ -256,6 +260,13 @@ pub fn Salon.change_services(edit self, visits: [Visit], now: Int) {
       visits.get(ticket.visit) is some(visit)
         and any change in visit.changes { ticket.start + change.after == now }
     }
+  }
+
+  // Nobody is moved to another technician or another time.
+  claim every visit_id: Size {
+    before = (old self).seating(visit_id)
+    @seating(visit_id)?.technician == before?.technician
+      and @seating(visit_id)?.ticket.start == before?.ticket.start
   }
 
   for id, edit station in @stations {
