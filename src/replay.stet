@@ -1,12 +1,14 @@
 // Plays a day a minute at a time, in two salons side by side. They have the same customers and the
 // same attendance, but the old book runs one and the new book the other.
+part replay_proofs
+
 import ./attendance
 import ./causes { Parting }
-import ./day { Day, Minute, minutes_per_day }
+import ./day { Day, Minute, Visit, minutes_per_day }
 import ./old_book { Tally, TurnBook }
 import ./old_turns
-import ./rules { is_present, is_working, only_seats_suitably }
-import ./salon { Salon }
+import ./rules
+import ./salon { Appointment, Salon, is_booked }
 
 // `partings` has each visit that the books didn't give to the same technician at the same time.
 // `old_tallies` has the old book's rows at the end of the day.
@@ -28,36 +30,16 @@ type Desk {
   arrivals_done: Size = 0,
 }
 
-// What's true of both salons all day long.
-spec fn Replay.is_sound(self, day: Day) -> Bool {
-  @old.has_staff_of(day)
-    and @new.has_staff_of(day)
-    and only_seats_suitably(day, @old)
-    and only_seats_suitably(day, @new)
-}
-
-// Just the punches up to this minute have been recorded, and the floor is as they leave it.
-spec fn Desk.has_floor_at(self, day: Day, minute: Int) -> Bool {
-  @punches_done <= day.punches.size
-    and every id, punch in day.punches { (id < @punches_done) == (punch.time <= minute) }
-    and every id in @on_floor { id < day.technicians.size }
-    and every id in 0..day.technicians.size {
-      @on_floor.has(id) == is_working(day.punches, id, minute)
-    }
-}
-
-// Just the customers who came by `came_by` have been greeted, and those in line are there at `now`.
-spec fn Desk.has_line_at(self, day: Day, came_by: Int, now: Int) -> Bool {
-  @arrivals_done <= day.visits.size
-    and every id, visit in day.visits { (id < @arrivals_done) == (visit.arrives <= came_by) }
-    and every id in @waiting { id < @arrivals_done and is_present(day.visits[id], now) }
-}
-
 pub fn play(day: Day) -> Replay {
   // In neither book is a technician given a customer on a break or while clocked out, or one whose
   // service she doesn't do, or one who asked for or booked someone else.
   claim if succeeds {
-    only_seats_suitably(day, result.old) and only_seats_suitably(day, result.new)
+    rules.only_seats_suitably(day, result.old) and rules.only_seats_suitably(day, result.new)
+  }
+
+  // In the new book, no customer waits through a minute in which a technician could have taken her.
+  claim if succeeds {
+    rules.nobody_waits_needlessly(day, result.new, until: 24 * 60)
   }
 
   var desk = Desk {
@@ -66,8 +48,9 @@ pub fn play(day: Day) -> Replay {
   }
 
   for now in 0..minutes_per_day {
-    invariant desk.replay.is_sound(day)
-    invariant desk.has_floor_at(day, now - 1) and desk.has_line_at(day, now - 1, now)
+    invariant desk.replay.is_sound(day, now) and desk.replay.has_no_ticket_after(now - 1)
+    invariant desk.has_floor_at(day, now - 1)
+    invariant desk.has_greeted(day, now - 1) and desk.has_line_at(day, now)
 
     desk.replay.change_services(day, now)
     desk.record_punches(day, now)
@@ -77,7 +60,7 @@ pub fn play(day: Day) -> Replay {
 
   // Nobody is seated after midnight, but someone in a chair can still change her mind.
   for now in minutes_per_day..2 * minutes_per_day {
-    invariant desk.replay.is_sound(day)
+    invariant desk.replay.is_sound(day, now) and desk.replay.has_no_ticket_after(now - 1)
 
     desk.replay.change_services(day, now)
   }
@@ -87,11 +70,13 @@ pub fn play(day: Day) -> Replay {
 }
 
 fn Replay.change_services(edit self, day: Day, now: Int) {
-  proved require @is_sound(day)
-  claim @is_sound(day)
+  proved require @is_sound(day, now) and @has_no_ticket_after(now - 1)
+  claim @is_sound(day, now) and @has_no_ticket_after(now - 1)
+  claim every id: Size { @new.has_seated(id) == (old @new).has_seated(id) }
 
   @old.change_services(day.visits, now)
   @new.change_services(day.visits, now)
+  proof the_past_stands(day, @new, old @new, now - 1)
 }
 
 fn Desk.record_punches(edit self, day: Day, now: Minute) {
@@ -106,7 +91,7 @@ fn Desk.record_punches(edit self, day: Day, now: Minute) {
 
     invariant every id in @on_floor { id < day.technicians.size }
     invariant every id in 0..day.technicians.size {
-      @on_floor.has(id) == is_working(day.punches[..@punches_done], id, now)
+      @on_floor.has(id) == rules.is_working(day.punches[..@punches_done], id, now)
     }
 
     @on_floor = attendance.record(edit @book, day, punch, @on_floor)
@@ -115,16 +100,14 @@ fn Desk.record_punches(edit self, day: Day, now: Minute) {
 }
 
 fn Desk.greet_arrivals(edit self, day: Day, now: Minute) {
-  proved require @has_line_at(day, now - 1, now)
-  claim @has_line_at(day, now, now)
+  proved require @has_greeted(day, now - 1) and @has_line_at(day, now)
+  claim @has_greeted(day, now) and @has_line_at(day, now)
 
   while day.visits.get(@arrivals_done) is some(visit) and visit.arrives == now {
-    invariant @arrivals_done <= day.visits.size
+    invariant @arrivals_done <= day.visits.size and @has_line_at(day, now)
     invariant every id, each in day.visits {
       if id < @arrivals_done { each.arrives <= now } else { each.arrives >= now }
     }
-
-    invariant every id in @waiting { id < @arrivals_done and is_present(day.visits[id], now) }
 
     // Appointments go ahead of all the walk-ins.
     place = if visit.kind is :appointment(_) {
@@ -140,19 +123,34 @@ fn Desk.greet_arrivals(edit self, day: Day, now: Minute) {
 
 // A customer whom nobody can take doesn't hold up those behind her.
 fn Desk.serve_waiting(edit self, day: Day, now: Minute) {
-  proved require @replay.is_sound(day) and @has_floor_at(day, now) and @has_line_at(day, now, now)
+  proved require @replay.is_sound(day, now) and @replay.has_no_ticket_after(now - 1)
+  proved require @has_floor_at(day, now) and @has_greeted(day, now) and @has_line_at(day, now)
   claim if succeeds {
-    @replay.is_sound(day) and @has_floor_at(day, now) and @has_line_at(day, now, now + 1)
+    @replay.is_sound(day, now + 1) and @replay.has_no_ticket_after(now)
   }
 
-  for visit_id in replace(edit @waiting, []) {
-    invariant @replay.is_sound(day) and @has_floor_at(day, now) and @has_line_at(day, now, now + 1)
+  claim if succeeds { @has_line_at(day, now + 1) }
+
+  line = replace(edit @waiting, [])
+  for at, visit_id in line {
+    invariant @replay.is_sound(day, now) and @replay.has_no_ticket_after(now)
+    invariant @has_no_stray_in_line(day, now + 1)
+    invariant every id, each in day.visits {
+      if rules.is_present(each, now) and not @replay.new.has_seated(id) {
+        line[at..].has(id) or @has_dealt_with(day, id, each, now)
+      }
+    }
 
     visit = day.visits[visit_id]
+    spec before = @replay.new
     @offer(day, visit_id, now)
+    proof the_past_stands(day, @replay.new, before, now)
+
     if visit.leaves() == now {
+      spec offered = @replay.new
       @replay.old.stop_expecting(visit_id, visit)
       @replay.new.stop_expecting(visit_id, visit)
+      proof the_past_stands(day, @replay.new, offered, now)
     } else if not (@replay.old.has_seated(visit_id) and @replay.new.has_seated(visit_id)) {
       @waiting.push(visit_id)
     }
@@ -161,9 +159,20 @@ fn Desk.serve_waiting(edit self, day: Day, now: Minute) {
 
 // Offers a customer to each book that hasn't seated her yet.
 fn Desk.offer(edit self, day: Day, visit_id: Size, now: Minute) {
-  proved require @replay.is_sound(day) and @has_floor_at(day, now)
-  proved require day.visits.get(visit_id) is some(visit) and is_present(visit, now)
-  claim if succeeds { @replay.is_sound(day) }
+  proved require @replay.is_sound(day, now) and @replay.has_no_ticket_after(now)
+  proved require @has_floor_at(day, now)
+  proved require day.visits.get(visit_id) is some(visit) and rules.is_present(visit, now)
+  claim if succeeds {
+    @replay.is_sound(day, now) and @replay.has_no_ticket_after(now)
+  }
+
+  claim if succeeds { continues(@replay.new, old @replay.new, now) }
+  claim if succeeds { not rules.waits_needlessly(day, @replay.new, visit_id, now) }
+  claim every id: Size {
+    every each: Appointment {
+      if @replay.new.expects(id, each) { (old @replay.new).expects(id, each) }
+    }
+  }
 
   visit = day.visits[visit_id]
   waits_in_old = not @replay.old.has_seated(visit_id)
@@ -174,6 +183,7 @@ fn Desk.offer(edit self, day: Day, visit_id: Size, now: Minute) {
     none
   }
 
+  proof nobody_is_overlooked(day, @replay, visit, now)
   new_pick = if waits_in_new { @replay.new.whose_turn(visit, @on_floor, now) } else { none }
 
   if waits_in_old
@@ -185,4 +195,5 @@ fn Desk.offer(edit self, day: Day, visit_id: Size, now: Minute) {
 
   if old_pick is some(pick) { @replay.old.seat(visit_id, visit, pick.technician, now) }
   if new_pick is some(technician) { @replay.new.seat(visit_id, visit, technician, now) }
+  proof the_past_stands(day, @replay.new, old @replay.new, now)
 }

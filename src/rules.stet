@@ -10,9 +10,13 @@ pub spec fn is_working(punches: [Punch], technician: Size, minute: Int) -> Bool 
     is some(:clock_in | :end_break)
 }
 
-// Whether a customer has come and hasn't yet given up.
+// Whether a customer would wait until this minute.
+pub spec fn would_stay(visit: Visit, minute: Int) -> Bool {
+  minute < 24 * 60 and minute <= visit.arrives + (visit.patience else (24 * 60))
+}
+
 pub spec fn is_present(visit: Visit, minute: Int) -> Bool {
-  visit.arrives <= minute < 24 * 60 and minute <= visit.arrives + (visit.patience else (24 * 60))
+  visit.arrives <= minute and would_stay(visit, minute)
 }
 
 // Whether a technician is at work, does the customer's service, and is one that she'll have.
@@ -34,5 +38,61 @@ pub spec fn only_seats_suitably(day: Day, salon: Salon) -> Bool {
         and is_present(visit, seated.ticket.start)
         and suits(day, seated.technician, visit, seated.ticket.start)
     }
+  }
+}
+
+pub spec fn was_seated_by(salon: Salon, visit_id: Size, minute: Int) -> Bool {
+  salon.seating(visit_id) is some(seated) and seated.ticket.start <= minute
+}
+
+pub spec fn was_busy(salon: Salon, technician: Size, minute: Int) -> Bool {
+  salon.stations.get(technician) is some(station)
+    and any ticket in station.row.tickets { ticket.start <= minute < ticket.end }
+}
+
+// Whether a technician has an appointment before `end` who, as `minute` begins, has neither been
+// seated nor given up.
+pub spec fn is_booked_before(
+  day: Day,
+  salon: Salon,
+  technician: Size,
+  end: Int,
+  minute: Int,
+) -> Bool {
+  any id, other in day.visits {
+    other.kind == :appointment(technician)
+      and other.arrives < end
+      and would_stay(other, minute)
+      and not was_seated_by(salon, id, minute - 1)
+  }
+}
+
+// Whether a technician sat idle through a minute in which she could have started on this customer.
+pub spec fn could_have_taken(
+  day: Day,
+  salon: Salon,
+  technician: Size,
+  visit: Visit,
+  minute: Int,
+) -> Bool {
+  suits(day, technician, visit, minute)
+    and not was_busy(salon, technician, minute)
+    and (visit.kind is :appointment(_)
+      or not is_booked_before(day, salon, technician, minute + visit.service.minutes, minute))
+}
+
+// Whether a customer waited through a minute in which some technician could have taken her.
+pub spec fn waits_needlessly(day: Day, salon: Salon, visit_id: Size, minute: Int) -> Bool {
+  day.visits.get(visit_id) is some(visit)
+    and is_present(visit, minute)
+    and not was_seated_by(salon, visit_id, minute)
+    and any technician in 0..day.technicians.size {
+      could_have_taken(day, salon, technician, visit, minute)
+    }
+}
+
+pub spec fn nobody_waits_needlessly(day: Day, salon: Salon, until: Int) -> Bool {
+  every visit_id in 0..day.visits.size {
+    every minute in 0..until { not waits_needlessly(day, salon, visit_id, minute) }
   }
 }

@@ -157,7 +157,7 @@ pub fn Salon.seating(self, visit_id: Size) -> Seating? {
 }
 
 // Says in SPEC.md's terms who may take a customer. It shares no code with `Station.obstacle`.
-spec fn Salon.may_take(self, technician: Size, visit: Visit, now: Int) -> Bool {
+pub spec fn Salon.may_take(self, technician: Size, visit: Visit, now: Int) -> Bool {
   station = @stations.get(technician) else return false
   is_free = every ticket in station.row.tickets { ticket.end <= now }
   is_qualified = station.technician.skills.has(visit.service.name)
@@ -223,8 +223,8 @@ pub fn Salon.seat(edit self, visit_id: Size, visit: Visit, technician: Size, now
 
   // The turn is charged to the technician who takes it, and those passed over are left as they
   // were.
-  claim @halves(technician) == (old self).halves(technician) + visit.service.worth.halves
   claim @stations.size == (old @stations).size
+  claim @halves(technician) == (old self).halves(technician) + visit.service.worth.halves
   claim every other in 0..@stations.size {
     if other != technician { @stations[other].row == (old @stations)[other].row }
   }
@@ -235,6 +235,8 @@ pub fn Salon.seat(edit self, visit_id: Size, visit: Visit, technician: Size, now
     and seated.ticket.start == now
     and seated.ticket.end == now + visit.service.minutes
     and seated.ticket.service == visit.service
+    and @stations[technician].row.tickets
+      == (old @stations)[technician].row.tickets + [seated.ticket]
   claim every other: Size {
     other == visit_id or @seating(other) == (old self).seating(other)
   }

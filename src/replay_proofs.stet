@@ -1,0 +1,119 @@
+// What's true partway through a day, from which `play` proves its claims about the whole of it.
+part of replay
+
+// What's true of both salons during a minute. The rules hold for all the minutes before it.
+spec fn Replay.is_sound(self, day: Day, now: Int) -> Bool {
+  @old.has_staff_of(day)
+    and @new.has_staff_of(day)
+    and rules.only_seats_suitably(day, @old)
+    and rules.only_seats_suitably(day, @new)
+    and rules.nobody_waits_needlessly(day, @new, now)
+    and expects_only_those_to_come(day, @new, now)
+}
+
+spec fn Replay.has_no_ticket_after(self, minute: Int) -> Bool {
+  every station in @new.stations {
+    every ticket in station.row.tickets { ticket.start <= minute }
+  }
+}
+
+// The stations only expect appointments who are still to be seated, and would stay until then.
+spec fn expects_only_those_to_come(day: Day, salon: Salon, minute: Int) -> Bool {
+  every id: Size {
+    every each: Appointment {
+      if salon.expects(id, each) {
+        is_booked(day, id, each)
+          and not salon.has_seated(each.visit)
+          and rules.would_stay(day.visits[each.visit], minute)
+      }
+    }
+  }
+}
+
+// Just the punches up to this minute have been recorded, and the floor is as they leave it.
+spec fn Desk.has_floor_at(self, day: Day, minute: Int) -> Bool {
+  @punches_done <= day.punches.size
+    and every id, punch in day.punches { (id < @punches_done) == (punch.time <= minute) }
+    and every id in @on_floor { id < day.technicians.size }
+    and every id in 0..day.technicians.size {
+      @on_floor.has(id) == rules.is_working(day.punches, id, minute)
+    }
+}
+
+// Just the customers who came by this minute have been greeted.
+spec fn Desk.has_greeted(self, day: Day, minute: Int) -> Bool {
+  @arrivals_done <= day.visits.size
+    and every id, visit in day.visits { (id < @arrivals_done) == (visit.arrives <= minute) }
+}
+
+// Everyone in line is really there.
+spec fn Desk.has_no_stray_in_line(self, day: Day, now: Int) -> Bool {
+  every id in @waiting {
+    day.visits.get(id) is some(visit) and rules.is_present(visit, now)
+  }
+}
+
+// The line has everyone who has been greeted, is still there, and waits in the new salon.
+spec fn Desk.has_line_at(self, day: Day, now: Int) -> Bool {
+  @has_no_stray_in_line(day, now) and every id, visit in day.visits {
+    if id < @arrivals_done and rules.would_stay(visit, now) and not @replay.new.has_seated(id) {
+      @waiting.has(id)
+    }
+  }
+}
+
+// A customer who was offered in this minute and not seated: nobody could take her, and she's back
+// in line, or else has left and is no longer expected.
+spec fn Desk.has_dealt_with(self, day: Day, visit_id: Size, visit: Visit, now: Int) -> Bool {
+  not rules.waits_needlessly(day, @replay.new, visit_id, now)
+    and if rules.would_stay(visit, now + 1) {
+      @waiting.has(visit_id)
+    } else {
+      every id: Size {
+        not @replay.new.expects(id, Appointment { visit: visit_id, time: visit.arrives })
+      }
+    }
+}
+
+// Whether `later` keeps all that `earlier` had up to this minute, and adds no seating before it.
+spec fn continues(later: Salon, earlier: Salon, now: Int) -> Bool {
+  keeps_seatings = every visit_id: Size {
+    if earlier.seating(visit_id) is some(was) {
+      later.seating(visit_id) is some(seated)
+        and seated.technician == was.technician
+        and seated.ticket.start == was.ticket.start
+    } else {
+      not rules.was_seated_by(later, visit_id, now - 1)
+    }
+  }
+
+  keeps_seatings and every id: Size {
+    every minute in 0..=now {
+      if rules.was_busy(earlier, id, minute) { rules.was_busy(later, id, minute) }
+    }
+  }
+}
+
+// What happens afterward can't make a wait needless.
+proof fn the_past_stands(day: Day, later: Salon, earlier: Salon, now: Int) {
+  require continues(later, earlier, now)
+
+  claim every visit_id in 0..day.visits.size {
+    every minute in 0..=now {
+      if rules.waits_needlessly(day, later, visit_id, minute) {
+        rules.waits_needlessly(day, earlier, visit_id, minute)
+      }
+    }
+  }
+}
+
+// `whose_turn` overlooks nobody who could take a customer by the day's own facts.
+proof fn nobody_is_overlooked(day: Day, replay: Replay, visit: Visit, now: Minute) {
+  require replay.is_sound(day, now) and replay.has_no_ticket_after(now)
+
+  claim every id in 0..day.technicians.size {
+    if rules.could_have_taken(day, replay.new, id, visit, now) {
+      replay.new.may_take(id, visit, now)
+    }
+  }
+}
