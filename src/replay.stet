@@ -42,6 +42,11 @@ pub fn play(day: Day) -> Replay {
     rules.nobody_waits_needlessly(day, result.new, until: 24 * 60)
   }
 
+  // And there, a walk-in only goes to someone who can finish before her next appointment, and never
+  // past someone with fewer turns who could have taken her.
+  claim if succeeds { rules.leaves_time_for_appointments(day, result.new) }
+  claim if succeeds { rules.favors_fewest_turns(day, result.new) }
+
   var desk = Desk {
     book: TurnBook.open(day.technicians),
     replay: Replay { old: Salon(day), new: Salon(day) },
@@ -183,8 +188,7 @@ fn Desk.offer(edit self, day: Day, visit_id: Size, now: Minute) {
     none
   }
 
-  proof nobody_is_overlooked(day, @replay, visit, now)
-  new_pick = if waits_in_new { @replay.new.whose_turn(visit, @on_floor, now) } else { none }
+  new_pick = if waits_in_new { @pick_by_new_book(day, visit, now) } else { none }
 
   if waits_in_old
       and waits_in_new
@@ -196,4 +200,23 @@ fn Desk.offer(edit self, day: Day, visit_id: Size, now: Minute) {
   if old_pick is some(pick) { @replay.old.seat(visit_id, visit, pick.technician, now) }
   if new_pick is some(technician) { @replay.new.seat(visit_id, visit, technician, now) }
   proof the_past_stands(day, @replay.new, old @replay.new, now)
+}
+
+// Restates `whose_turn`'s claims in the terms of the whole day's rules.
+fn Desk.pick_by_new_book(self, day: Day, visit: Visit, now: Minute) -> Size? {
+  proved require @replay.is_sound(day, now) and @replay.has_no_ticket_after(now)
+  proved require @has_floor_at(day, now)
+  claim if result is some(chosen) {
+    @on_floor.has(chosen)
+      and @replay.new.may_take(chosen, visit, now)
+      and rules.has_fewest_turns(day, @replay.new, chosen, visit, now)
+  } else {
+    every id in 0..day.technicians.size {
+      not rules.could_have_taken(day, @replay.new, id, visit, now)
+    }
+  }
+
+  proof nobody_is_overlooked(day, @replay, visit, now)
+  proof free_counts_are_final(@replay.new, visit, now)
+  @replay.new.whose_turn(visit, @on_floor, now)
 }

@@ -8,7 +8,10 @@ spec fn Replay.is_sound(self, day: Day, now: Int) -> Bool {
     and rules.only_seats_suitably(day, @old)
     and rules.only_seats_suitably(day, @new)
     and rules.nobody_waits_needlessly(day, @new, now)
+    and rules.leaves_time_for_appointments(day, @new)
+    and rules.favors_fewest_turns(day, @new)
     and expects_only_those_to_come(day, @new, now)
+    and expects_all_those_to_come(day, @new, now + 1)
 }
 
 spec fn Replay.has_no_ticket_after(self, minute: Int) -> Bool {
@@ -26,6 +29,17 @@ spec fn expects_only_those_to_come(day: Day, salon: Salon, minute: Int) -> Bool 
           and not salon.has_seated(each.visit)
           and rules.would_stay(day.visits[each.visit], minute)
       }
+    }
+  }
+}
+
+// And they expect every such appointment.
+spec fn expects_all_those_to_come(day: Day, salon: Salon, minute: Int) -> Bool {
+  every visit_id, visit in day.visits {
+    if visit.kind is :appointment(id)
+        and not salon.has_seated(visit_id)
+        and rules.would_stay(visit, minute) {
+      salon.expects(id, Appointment { visit: visit_id, time: visit.arrives })
     }
   }
 }
@@ -89,12 +103,13 @@ spec fn continues(later: Salon, earlier: Salon, now: Int) -> Bool {
 
   keeps_seatings and every id: Size {
     every minute in 0..=now {
-      if rules.was_busy(earlier, id, minute) { rules.was_busy(later, id, minute) }
+      rules.halves_by(later, id, minute) == rules.halves_by(earlier, id, minute)
+        and if rules.was_busy(earlier, id, minute) { rules.was_busy(later, id, minute) }
     }
   }
 }
 
-// What happens afterward can't make a wait needless.
+// What happens afterward can't make a wait needless, or a pick unfair.
 proof fn the_past_stands(day: Day, later: Salon, earlier: Salon, now: Int) {
   require continues(later, earlier, now)
 
@@ -102,6 +117,16 @@ proof fn the_past_stands(day: Day, later: Salon, earlier: Salon, now: Int) {
     every minute in 0..=now {
       if rules.waits_needlessly(day, later, visit_id, minute) {
         rules.waits_needlessly(day, earlier, visit_id, minute)
+      }
+    }
+  }
+
+  claim every visit in day.visits {
+    every minute in 0..=now {
+      every id: Size {
+        if rules.has_fewest_turns(day, earlier, id, visit, minute) {
+          rules.has_fewest_turns(day, later, id, visit, minute)
+        }
       }
     }
   }
@@ -115,5 +140,12 @@ proof fn nobody_is_overlooked(day: Day, replay: Replay, visit: Visit, now: Minut
     if rules.could_have_taken(day, replay.new, id, visit, now) {
       replay.new.may_take(id, visit, now)
     }
+  }
+}
+
+// The count of a technician who is free is all from customers that she has finished.
+proof fn free_counts_are_final(salon: Salon, visit: Visit, now: Minute) {
+  claim every id: Size {
+    if salon.may_take(id, visit, now) { rules.halves_by(salon, id, now) == salon.halves(id) }
   }
 }

@@ -96,3 +96,47 @@ pub spec fn nobody_waits_needlessly(day: Day, salon: Salon, until: Int) -> Bool 
     every minute in 0..until { not waits_needlessly(day, salon, visit_id, minute) }
   }
 }
+
+// No walk-in or request was started who, with the service that she came for, would run into one of
+// her technician's appointments. One who gave up in that very minute no longer counts.
+pub spec fn leaves_time_for_appointments(day: Day, salon: Salon) -> Bool {
+  every visit_id, visit in day.visits {
+    if salon.seating(visit_id) is some(seated) and visit.kind is not :appointment(_) {
+      start = seated.ticket.start
+      not is_booked_before(day, salon, seated.technician, start + visit.service.minutes, start + 1)
+    }
+  }
+}
+
+// The worth of the customers that a technician had finished by this minute.
+pub spec fn halves_by(salon: Salon, technician: Size, minute: Int) -> Int {
+  station = salon.stations.get(technician) else return 0
+  station.row.tickets.sum(ticket => if ticket.end <= minute {
+    ticket.service.worth.halves
+  } else {
+    0
+  })
+}
+
+// Nobody who could have taken this customer had fewer turns than the technician who did.
+pub spec fn has_fewest_turns(
+  day: Day,
+  salon: Salon,
+  technician: Size,
+  visit: Visit,
+  minute: Int,
+) -> Bool {
+  every other in 0..day.technicians.size {
+    if could_have_taken(day, salon, other, visit, minute) {
+      halves_by(salon, technician, minute) <= halves_by(salon, other, minute)
+    }
+  }
+}
+
+pub spec fn favors_fewest_turns(day: Day, salon: Salon) -> Bool {
+  every visit_id, visit in day.visits {
+    if salon.seating(visit_id) is some(seated) {
+      has_fewest_turns(day, salon, seated.technician, visit, seated.ticket.start)
+    }
+  }
+}
