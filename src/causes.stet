@@ -22,6 +22,18 @@ pub type Cause =
 
 pub data Parting { time: Minute, cause: Cause }
 
+spec fn is_in_chair(salon: Salon, held: Seating, now: Int) -> Bool {
+  salon.seating(held.ticket.visit) == held and now < held.ticket.end
+}
+
+// Whether these are her counts in the two books, and the gaps lead from one to the other.
+spec fn Counts.is_true(self, tallies: [Tally], new_salon: Salon) -> Bool {
+  tallies.get(@technician) is some(tally)
+    and @old == 2 * tally.turns
+    and new_salon.stations.get(@technician)?.row.halves == @new
+    and @old + @gaps.sum(gap => gap.halves) == @new
+}
+
 // Returns none if the books agree. The customer has to be waiting in both salons.
 pub fn find(
   day: Day,
@@ -33,6 +45,24 @@ pub fn find(
   now: Minute,
 ) -> Cause? {
   claim if succeeds { (result is none) == (old_pick?.technician == new_pick) }
+
+  // The cause is about the right technician in the right book, and what it says of her is so.
+  claim if succeeds and result is some(cause) {
+    match cause {
+      :would_be_late(technician, next) => old_pick?.technician == technician
+        and new_salon.expects(technician, next)
+        and next.time < now + visit.service.minutes
+        and every other in new_salon.stations[technician].appointments { next.time <= other.time }
+      :busy_in_new(held) =>
+        old_pick?.technician == held.technician and is_in_chair(new_salon, held, now)
+      :busy_in_old(held) => new_pick == held.technician and is_in_chair(old_salon, held, now)
+      :counts(old_choice, new_choice) => old_pick is some(pick)
+        and old_choice.technician == pick.technician
+        and new_choice.technician == new_pick
+        and old_choice.is_true(pick.tallies, new_salon)
+        and new_choice.is_true(pick.tallies, new_salon)
+    }
+  }
 
   if old_pick?.technician == new_pick { return none }
 
@@ -77,7 +107,7 @@ fn counts(
   new_salon: Salon,
 ) -> Counts {
   claim if succeeds {
-    result.old + result.gaps.sum(gap => gap.halves) == result.new
+    result.technician == technician and result.is_true(tallies, new_salon)
   }
 
   tally = tallies[technician]

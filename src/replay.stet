@@ -47,6 +47,9 @@ pub fn play(day: Day) -> Replay {
   claim if succeeds { rules.leaves_time_for_appointments(day, result.new) }
   claim if succeeds { rules.favors_fewest_turns(day, result.new) }
 
+  // Every turn that differs has a cause.
+  claim if succeeds { rules.has_every_parting(result) }
+
   var desk = Desk {
     book: TurnBook.open(day.technicians),
     replay: Replay { old: Salon(day), new: Salon(day) },

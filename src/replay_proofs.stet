@@ -10,14 +10,13 @@ spec fn Replay.is_sound(self, day: Day, now: Int) -> Bool {
     and rules.nobody_waits_needlessly(day, @new, now)
     and rules.leaves_time_for_appointments(day, @new)
     and rules.favors_fewest_turns(day, @new)
+    and rules.has_every_parting(self)
     and expects_only_those_to_come(day, @new, now)
     and expects_all_those_to_come(day, @new, now + 1)
 }
 
 spec fn Replay.has_no_ticket_after(self, minute: Int) -> Bool {
-  every station in @new.stations {
-    every ticket in station.row.tickets { ticket.start <= minute }
-  }
+  @old.has_no_ticket_after(minute) and @new.has_no_ticket_after(minute)
 }
 
 // The stations only expect appointments who are still to be seated, and would stay until then.

@@ -7,6 +7,9 @@ import ./takings { Takings, Turn }
 import ./wording { dollars, signed_dollars }
 
 pub fn comparison(day: Day, turns: [Turn]) -> Text {
+  // No turn that differs is counted as the same, or lacks the cause that its explanation needs.
+  proved require every turn in turns { turn.old == turn.new or turn.parting is not none }
+
   moved = turns.filter(turn => turn.changes_hands())
   retimed = turns.filter(turn => not turn.changes_hands() and turn.parting is not none)
   same = turns.size - moved.size - retimed.size

@@ -2,6 +2,7 @@
 // mention the attendance sheet, the waiting line or the lists of appointments, so a slip in keeping
 // one of those can't hide here. Only claims use them.
 import ./day { Day, Punch, Visit }
+import ./replay { Replay }
 import ./salon { Salon }
 
 // Whether her latest punch by this minute put her to work.
@@ -138,5 +139,12 @@ pub spec fn favors_fewest_turns(day: Day, salon: Salon) -> Bool {
     if salon.seating(visit_id) is some(seated) {
       has_fewest_turns(day, salon, seated.technician, visit, seated.ticket.start)
     }
+  }
+}
+
+// A customer has a cause on record if the books differ at all in who had her, when, or for what.
+pub spec fn has_every_parting(replay: Replay) -> Bool {
+  every visit_id: Size {
+    replay.old.seating(visit_id) == replay.new.seating(visit_id) or replay.partings.has(visit_id)
   }
 }

@@ -127,6 +127,12 @@ pub spec fn Salon.has_staff_of(self, day: Day) -> Bool {
     and every id, station in @stations { station.technician == day.technicians[id] }
 }
 
+pub spec fn Salon.has_no_ticket_after(self, minute: Int) -> Bool {
+  every station in @stations {
+    every ticket in station.row.tickets { ticket.start <= minute }
+  }
+}
+
 pub spec fn Salon.expects(self, technician: Size, appointment: Appointment) -> Bool {
   technician < @stations.size and @stations[technician].appointments.has(appointment)
 }
@@ -264,11 +270,18 @@ pub fn Salon.change_services(edit self, visits: [Visit], now: Int) {
     }
   }
 
-  // Nobody is moved to another technician or another time.
+  // Nobody is moved to another technician or another time, and a ticket only takes its own change.
   claim every visit_id: Size {
     before = (old self).seating(visit_id)
     @seating(visit_id)?.technician == before?.technician
       and @seating(visit_id)?.ticket.start == before?.ticket.start
+  }
+
+  claim every visit_id: Size {
+    if (old self).has_no_ticket_after(now) and (old self).seating(visit_id) is some(was) {
+      @seating(visit_id)?.ticket
+        == after_change(was.ticket, @stations[was.technician].technician, visits, now)
+    }
   }
 
   for id, edit station in @stations {
