@@ -52,6 +52,24 @@ test "a punch that makes no sense is refused, with its line" {
   }
 }
 
+test "a punch is refused unless it follows from the one before" {
+  before = each("", "in", "in break", "in break back", "in out", "in break out")
+  punch = each("in", "break", "back", "out")
+  allowed = match before.words().last() else "out" {
+    "in" | "back" => "break out"
+    "break" => "back out"
+    else => "in"
+  }
+
+  punches = "{before} {punch}".words().map(word => "{word} Linh")
+  if allowed.words().has(punch) {
+    expect working_after(punches.map(each => each[..])).has("Linh") == (punch is "in" | "back")
+  } else {
+    expect working_after(punches.map(each => each[..])) fails BadLine { line, .. }
+      and line == 3 + punches.size
+  }
+}
+
 test "a stranger on the sheet is refused" {
   OldBook.on_floor.answer_next(["Zoe"])
   expect working_after(["in Linh"]) fails WrongAnswer { .. }

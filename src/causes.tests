@@ -80,6 +80,21 @@ test "no cause is made up for an old book that breaks its own rules" {
   }
 }
 
+test "nor for one that passes over fewer turns, though a replaced rule would explain its pick" {
+  // Linh has 1 in the old book and 1½ in the new, and Mai has none in either.
+  for _ in 0..3 { OldBook.assign.answer_next("Linh") }
+  blank = Tally { turns: 0, has_odd_half: false, missed_on_break: 0, missed_unqualified: 0 }
+  for _ in 0..3 {
+    OldBook.tallies.answer_next([Tally { ..blank, turns: 1 }, blank])
+  }
+
+  expect cause_for(2, [
+    "09:00 walk-in Ana: Gel",
+    "10:00 walk-in Bea: Polish, asks for Linh",
+    "11:00 walk-in Cy: Gel",
+  ]) fails WrongAnswer { message: "it didn't give Cy to the fewest turns" }
+}
+
 test "no cause is made up from counts that don't add up" {
   blank = Tally { turns: 0, has_odd_half: false, missed_on_break: 0, missed_unqualified: 0 }
   for _ in 0..2 { OldBook.tallies.answer_next([blank, blank]) }

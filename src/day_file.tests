@@ -104,3 +104,15 @@ test "each change falls during the service before it" {
     == "she isn't partway through Gel after {after} min"
   expect complaint("09:00 walk-in Ana: Gel, changes to Gel").starts_with("expected a change")
 }
+
+test "a service's name may have 'after' in it, but no name may have a comma" {
+  day = parse(
+    heading + """
+      service Soak after gel: 10 min, $5, half turn
+      09:00 walk-in Ana: Gel, changes to Soak after gel after 5 min
+      """
+  )
+  expect day.visits[0].changes.map(change => (change.after, change.service.name))
+    == [(5, "Soak after gel")]
+  expect complaint("technician Mai, Kim: Gel") == "expected a name, with no comma in it"
+}

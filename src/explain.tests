@@ -105,3 +105,15 @@ test "the upcoming appointment is her next one" {
   ])
   expect text.contains("Linh would finish at 12:05, and #2 Yan is booked for 11:00.")
 }
+
+test "a change is mentioned even if the price stays, and so is each one that's refused" {
+  text = explained(1, [
+    "service Dip: 45 min, $40, full turn",
+    "technician Kim: Polish, Gel, Dip",
+    "08:00 in Kim",
+    "09:00 walk-in Ana: Polish",
+    "10:00 walk-in Bea: Gel, changes to Dip after 5 min, changes to Acrylic after 10 min",
+  ])
+  expect text.contains("Old book: Kim at 10:00, changed to Dip, $40.00 (doesn't do Acrylic)\n")
+  expect text.contains("New book: Linh at 10:00, changed to Acrylic, $60.00 (doesn't do Dip)\n")
+}

@@ -101,6 +101,13 @@ test "a mistake in the day exits with 1, and a missing file with 2" with scenari
   })
 }
 
+test "a wrong option exits with 2" with scenarios {
+  with_tool(() => {
+    result = run_command("--shet morning")
+    expect result.exit_code == 2 and result.stdout.is_empty() and result.stderr.contains("--shet")
+  })
+}
+
 test "a punch that Python refuses exits with 1" with scenarios {
   with_tool(() => {
     write_file("twice", morning + "12:00 in Mai")

@@ -110,6 +110,17 @@ test "a change in the chair moves the count by the difference" {
   ) == ("Acrylic", "25:14", [2, 0])
 }
 
+test "the latest change that a day can have is still made" {
+  day = day_of([
+    "service Marathon: 1440 min, $900, full turn",
+    "technician Kim: Marathon, Polish",
+    "23:59 in Kim",
+    "23:59 walk-in Ana: Marathon, changes to Polish after 1439 min",
+  ])
+  ticket = (play(day).new.seating(0) else panic("she's seated")).ticket
+  expect ticket.service.name == "Polish" and clock(ticket.end) == "47:58"
+}
+
 test "a change that the technician can't do is refused" {
   expect after_changes("09:00 walk-in Ana: Polish, asks for Mai, changes to Acrylic after 5 min")
     == ("Polish", "09:15", [0, 1])
@@ -182,4 +193,11 @@ test "an impossible pick from the old book is refused" {
 test "the old book can't leave a customer waiting while someone could take her" {
   OldBook.assign.answer_next(none)
   expect by_old_book(["09:00 walk-in Ana: Gel"]) fails WrongAnswer { .. }
+}
+
+test "the old book has to have a row for each technician" {
+  OldBook.tallies.answer_next([])
+  expect by_old_book(["09:00 walk-in Ana: Gel"]) fails WrongAnswer {
+    message: "it has the wrong rows",
+  }
 }

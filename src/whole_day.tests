@@ -13,14 +13,14 @@ import ./takings
 
 const saturday: [u8] = embed "../examples/saturday.txt"
 
-// A busy three hours. Most times are multiples of five, so that ties and exact fits are common.
-fn random_day(seed: u64) -> Day {
+// A busy day. Most times are multiples of five, so that ties and exact fits are common.
+fn random_day(seed: u64, hours: Int = 3) -> Day {
   var rng = random.new(seed)
-  opens = [0, 9 * 60, 21 * 60][rng.below(3)]
+  opens = [0, 9 * 60, (24 - hours) * 60][rng.below(3)]
   var lines: List<Text> = [staff, "technician Kim: Polish, Acrylic", "technician Rosa: Polish, Gel"]
   for name in ["Linh", "Mai", "Kim", "Rosa"] {
     var time = opens + 5 * rng.below(6), word = "in"
-    while time < opens + 180 {
+    while time < opens + 60 * hours {
       lines.push("{clock(time)} {word} {name}")
       time += 5 * rng.below(if word is "in" | "back" { 30 } else { 8 })
       word = match word {
@@ -32,8 +32,8 @@ fn random_day(seed: u64) -> Day {
     }
   }
 
-  for _ in 0..rng.below(25) {
-    time = opens + if rng.below(4) == 0 { rng.below(180) } else { 5 * rng.below(36) }
+  for _ in 0..rng.below(8 * hours + 1) {
+    time = opens + if rng.below(4) == 0 { rng.below(60 * hours) } else { 5 * rng.below(12 * hours) }
     lines.push("{clock(time)} {random_visit(edit rng)}")
   }
 
@@ -144,6 +144,11 @@ test "the Saturday agrees with the model" {
 test "any day agrees with the model, and each difference is explained" (seed: u64) {
   set_time_limit(120s)
   check_against_model(random_day(seed))
+}
+
+test "so does a long day, on which the counts grow and drift apart" (seed: u64) {
+  set_time_limit(120s)
+  check_against_model(random_day(seed, hours: 10))
 }
 
 test "under the new book, only a change in the chair lets a walk-in delay an appointment" (

@@ -27,3 +27,6 @@ BEGIN {
 same=$(sed -n '1s/^10,000 customers: \([0-9,]*\) the same.*/\1/p' report | tr -d ,)
 test "$same" -lt 10000
 test "$(grep -c '^  Why:' report)" -eq $((10000 - same))
+
+# Every number in that line has its thousands marked.
+if head -n 1 report | grep -q '[0-9]\{4\}'; then exit 1; fi

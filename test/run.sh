@@ -7,3 +7,11 @@ examples=$(dirname "$0")/../examples
 
 "$PROGRAM" "$examples/saturday.txt" > report
 diff "$examples/saturday-report.txt" report
+
+# A report that can't be written exits with 3.
+if [ -w /dev/full ]; then
+  code=0
+  "$PROGRAM" "$examples/saturday.txt" > /dev/full 2> errors || code=$?
+  test "$code" -eq 3
+  grep -q 'the output is incomplete' errors
+fi
