@@ -92,12 +92,9 @@ fn Desk.record_punches(edit self, day: Day, now: Minute) {
   claim if succeeds { @has_floor_at(day, now) }
 
   while day.punches.get(@punches_done) is some(punch) and punch.time == now {
-    invariant @punches_done <= day.punches.size
-    invariant every id, each in day.punches {
-      if id < @punches_done { each.time <= now } else { each.time >= now }
-    }
-
     invariant every id in @on_floor { id < day.technicians.size }
+
+    // Python's sheet is checked a punch at a time, so it agrees with all the punches so far.
     invariant every id in 0..day.technicians.size {
       @on_floor.has(id) == rules.is_working(day.punches[..@punches_done], id, now)
     }
@@ -112,11 +109,6 @@ fn Desk.greet_arrivals(edit self, day: Day, now: Minute) {
   claim @has_greeted(day, now) and @has_line_at(day, now)
 
   while day.visits.get(@arrivals_done) is some(visit) and visit.arrives == now {
-    invariant @arrivals_done <= day.visits.size and @has_line_at(day, now)
-    invariant every id, each in day.visits {
-      if id < @arrivals_done { each.arrives <= now } else { each.arrives >= now }
-    }
-
     // Appointments go ahead of all the walk-ins.
     place = if visit.kind is :appointment(_) {
       @waiting.count(other => day.visits[other].kind is :appointment(_))

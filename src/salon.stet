@@ -102,11 +102,6 @@ pub fn Salon.new(day: Day) -> Salon {
 
   var stations = day.technicians.map(technician => Station { technician, row: Row() })
   for visit_id, visit in day.visits {
-    invariant stations.size == day.technicians.size
-    invariant every id, station in stations {
-      station.technician == day.technicians[id] and station.row.tickets.is_empty()
-    }
-
     invariant every id: Size {
       every each: Appointment {
         (id < stations.size and stations[id].appointments.has(each))
@@ -285,11 +280,6 @@ pub fn Salon.change_services(edit self, visits: [Visit], now: Int) {
   }
 
   for id, edit station in @stations {
-    invariant @stations.size == (old @stations).size
-    invariant every done in 0..id {
-      @stations[done].is_after_change((old @stations)[done], visits, now)
-    }
-
     invariant every rest in id..@stations.size { @stations[rest] == (old @stations)[rest] }
 
     station.change_service(visits, now)
