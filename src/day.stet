@@ -87,6 +87,9 @@ pub fn Day.new(
   take punches: List<Punch>,
   take visits: List<Visit>,
 ) -> Day {
+  claim result.technicians == old technicians
+  claim is_permutation(result.punches, old punches) and is_permutation(result.visits, old visits)
+
   punches.sort_by(punch => punch.time)
   visits.sort_by(visit => visit.arrives)
   Day { technicians, punches, visits }

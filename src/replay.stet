@@ -82,6 +82,12 @@ fn Replay.change_services(edit self, day: Day, now: Int) {
   claim @is_sound(day, now) and @has_no_ticket_after(now - 1)
   claim every id: Size { @new.has_seated(id) == (old @new).has_seated(id) }
 
+  // The changes that are due are made in both salons.
+  claim every id in 0..day.technicians.size {
+    @old.stations[id].is_after_change((old @old).stations[id], day.visits, now)
+      and @new.stations[id].is_after_change((old @new).stations[id], day.visits, now)
+  }
+
   @old.change_services(day.visits, now)
   @new.change_services(day.visits, now)
   proof the_past_stands(day, @new, old @new, now - 1)

@@ -1,4 +1,4 @@
-// NOTES.md's rules, said of a day's file and of the tickets that a book wrote for it. They don't
+// NOTES.md's rules, in terms of a day's file and the tickets that a book wrote for it. They don't
 // mention the attendance sheet, the waiting line or the lists of appointments, so a slip in keeping
 // one of those can't hide here. Only claims use them.
 import ./day { Day, Punch, Visit }

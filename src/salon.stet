@@ -46,7 +46,7 @@ pub spec fn after_change(ticket: Ticket, who: Technician, visits: [Visit], now: 
 }
 
 // Whether a station is the one `before`, with this minute's change in the chair and nothing else.
-spec fn Station.is_after_change(self, before: Station, visits: [Visit], now: Int) -> Bool {
+pub spec fn Station.is_after_change(self, before: Station, visits: [Visit], now: Int) -> Bool {
   was = before.row.in_chair(now) else return self == before
   ticket = after_change(was, before.technician, visits, now)
   @row.halves - before.row.halves == ticket.service.worth.halves - was.service.worth.halves

@@ -71,6 +71,7 @@ spec fn share(effects: [Effect], technician: Size) -> Usd {
 
 pub fn Turn.changes_hands(self) -> Bool {
   claim if @old?.technician != @new?.technician { result }
+  claim if @old?.technician == @new?.technician and paid(@old) == paid(@new) { not result }
   claim every technician: Size {
     if not result { earned(@old, technician) == earned(@new, technician) }
   }
