@@ -54,13 +54,24 @@ In both, a walk-in goes to the free, qualified technician with the fewest turns,
 Events may be in any order, and times are on the 24-hour clock. A customer leaves once she has waited as long as `waits` says, or else at the end of the day. A change is timed from when she sits down, and there may be several. Names can be typed in any case, and can't have a comma or a colon.
 
 ## How sure it is
-**Proved**
-- Given who's on the floor and the appointments still to come, the new book picks a free, qualified technician who can finish in time, with the fewest turns, and breaks a tie by the sheet's order. It picks nobody only if there's no such technician.
-- A technician's count in the new book is exactly the worth of her customers' services. Seating a customer adds to no other technician's count, so being passed over costs nothing.
-- Changing a service moves her count by exactly the difference, and leaves her earlier customers alone.
-- In either book, nobody has two customers at once, and a customer is only seated with someone who does the service that she came for, and with the one that she asked for or booked, if any.
-- The turns that change hands add up to the whole change in each technician's takings.
+The proofs start from the day as it was read, and end at the figures that the report is made from. They cover any day that's played to its end, and don't say that a day will be.
 
-**Checked on every call**, since nothing is proved about Python: the old book's pick has to be on the floor, free, qualified and wanted. Where an explanation shows counts, their parts have to lead from the old count to the new one. Otherwise the command stops, and prints no report.
+**Proved of the whole day** (src/rules.stet has the exact terms)
+- In both books, a customer is only seated while she's there, with someone who does the service that she came for, and with the one that she asked for or booked, if any. Nobody has two customers at once, and no customer is seated twice.
+- In both books, nobody is given a customer on a break or while clocked out. That rests on the check of Python's sheet, below.
+- In the new book, no customer waits through a minute in which a technician sits idle who could have taken her.
+- In the new book, a walk-in or a request only goes to someone who can finish before her next appointment. That's for the service that the customer came for, since a change in the chair may overrun.
+- In the new book, a customer never goes past a technician with fewer turns who could have taken her, and who stays idle in that minute.
+- A technician's count in the new book is exactly the worth of her customers' services, so being passed over costs nothing.
+- Every turn that differs between the books has a cause on record.
 
-**Only tested:** reading the file, attendance, the old book's rules, the waiting line, keeping the list of appointments, when a change takes effect, who is paid for a customer, and finding and wording the causes. Generated days and the Saturday are compared with a separate, plain model of both books. That test also checks that the report explains exactly the turns that differ, and that its printed dollars add up. A day of 10,000 customers and 60 technicians takes about two seconds.
+**Proved of each step**
+- The new book picks the fewest turns among those who are free, qualified and can finish in time, and breaks a tie by the sheet's order. Each technician's list of appointments starts as just her own, and loses only the one who is seated or leaves.
+- Seating a customer adds to no other technician's count.
+- A change that's due is made if the technician does the new service. It moves her count by exactly the difference, and leaves her earlier customers and everyone else's count alone.
+- A cause is about the technician that one of the books picked. A knock-on names the customer who is in her chair in the other book, and an upcoming appointment is her very next one, and too soon. Where counts decide, they're the two picks' own.
+- A customer's whole price goes to the technician who seated her. The amounts for each turn add up to the change in each technician's takings, and those for one turn to what the salon gains or loses by it.
+
+**Checked on every call**, since nothing is proved about Python: after each punch, its sheet has to have on the floor just those whom the punches put there. The old book's pick has to be on the floor, free, qualified and wanted. Where an explanation shows counts, their parts have to lead from the old count to the new one. Otherwise the command stops, and prints no report.
+
+**Only tested:** reading the file, which punches are refused, that the sheet is in order of clocking in, the old book's rules, the order of the waiting line, that changes are looked for in every minute, which rule each part of a count is put down to, and all the printing, including the amounts as text, the salon's totals and the WAITING table. Generated days and the Saturday are compared with a separate, plain model of both books, which also works out every line that the report and the sheet should have. A day of 10,000 customers and 60 technicians takes about two seconds.
