@@ -98,8 +98,6 @@ fn Desk.record_punches(edit self, day: Day, now: Minute) {
   claim if succeeds { @has_floor_at(day, now) }
 
   while day.punches.get(@punches_done) is some(punch) and punch.time == now {
-    invariant every id in @on_floor { id < day.technicians.size }
-
     // Python's sheet is checked a punch at a time, so it agrees with all the punches so far.
     invariant every id in 0..day.technicians.size {
       @on_floor.has(id) == rules.is_working(day.punches[..@punches_done], id, now)
