@@ -65,7 +65,7 @@ The proofs start from the day as it was read, and end at the figures that the re
 - A technician's count in the new book is exactly the worth of her customers' services, so being passed over costs nothing.
 - Every turn that differs between the books has a cause on record.
 
-**Proved of each step**
+**Proved of each step**, for whatever it is given. That the replay gives it the right things is only tested, except as above.
 - The new book picks the fewest turns among those who are free, qualified and can finish in time, and breaks a tie by the sheet's order. Each technician's list of appointments starts as just her own, and loses only the one who is seated or leaves.
 - Seating a customer adds to no other technician's count.
 - A change that's due is made if the technician does the new service. It moves her count by exactly the difference, and leaves her earlier customers and everyone else's count alone.
