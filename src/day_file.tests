@@ -116,3 +116,7 @@ test "a service's name may have 'after' in it, but no name may have a comma" {
     == [(5, "Soak after gel")]
   expect complaint("technician Mai, Kim: Gel") == "expected a name, with no comma in it"
 }
+
+test "a comment that ends with a bare CR doesn't hide the customer after it" {
+  expect complaint("# Lunchtime\r12:00 walk-in Ana: Gel") == "a line has to end with LF or CR LF"
+}
