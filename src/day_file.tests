@@ -1,3 +1,5 @@
+const saturday: [u8] = embed "../examples/saturday.txt"
+
 const heading = """
   service Gel: 45 min, $40, full turn
   service Polish change: 15 min, $12.50, half turn
@@ -119,4 +121,17 @@ test "a service's name may have 'after' in it, but no name may have a comma" {
 
 test "a comment that ends with a bare CR doesn't hide the customer after it" {
   expect complaint("# Lunchtime\r12:00 walk-in Ana: Gel") == "a line has to end with LF or CR LF"
+}
+
+test "however a line ends, the whole day is read or else that line is refused" {
+  ending = each("\n", "\r\n", "\r", "\u{b}", "\u{c}", "\u{85}", "\u{2028}", "\u{2029}")
+  lines = saturday.utf8_lossy().lines().filter(line => not line.is_empty()).map(line => "{line}")
+  whole = parse(lines.join("\n"))
+  number = each(1..lines.size)
+  text = lines[..number].join("\n") + ending + lines[number..].join("\n")
+  if ending.ends_with("\n") {
+    expect parse(text) == whole
+  } else {
+    expect parse(text) fails BadLine { line, .. } and line == number
+  }
 }
