@@ -32,6 +32,11 @@ pub fn parse(text: Str) -> Day {
 }
 
 fn Reader.read_line(edit self, line: Str, number: Int) {
+  // This comes first, or a comment would hide what an editor shows as the next line.
+  if line.chars.any(c => c is '\r' | '\u{b}' | '\u{c}' | '\u{85}' | '\u{2028}' | '\u{2029}') {
+    fail mistake("a line has to end with LF or CR LF")
+  }
+
   if line.is_empty() or line.starts_with("#") { return }
   if line.chars.any(c => c != '\t' and c.is_unsafe_to_print()) {
     fail mistake("the line has a control character")
