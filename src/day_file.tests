@@ -135,3 +135,11 @@ test "however a line ends, the whole day is read or else that line is refused" {
     expect parse(text) fails BadLine { line, .. } and line == number
   }
 }
+
+test "any kind of space separates words, so two names can't differ only in their spaces" {
+  space = each("\t", "\u{a0}", " \u{a0}", "\u{2009}", "\u{202f}", "\u{3000}")
+  text =
+    heading + "technician Mai Anh: Gel\n09:00 in Mai Anh\n09:00 walk-in Ana: Gel, waits 5 min\n"
+  expect parse(text + "technician Mai{space}Anh: Gel") fails BadLine { line: 8, .. }
+  expect parse(text.replace(" ", space)) == parse(text)
+}
