@@ -42,7 +42,7 @@ fn Reader.read_line(edit self, line: Str, number: Int) {
     fail mistake("the line has a control character")
   }
 
-  spaced = line.words().list().join(" ")
+  spaced = unicode.words(line).join(" ")
   (first, rest) = first_word(spaced)
   match first {
     "service" => @add_service(rest)
