@@ -88,3 +88,11 @@ test "a sheet that disagrees with the punches is refused" {
   expect working_after(["in Linh", punch]) fails WrongAnswer { message }
     and message == "its sheet is wrong about {wrong_about} at 09:00"
 }
+
+test "a sheet that sends a technician to the back of the line after her break is refused" {
+  sheets: List<List<Text>> = [["Linh"], ["Linh", "Thảo"], ["Thảo"], ["Thảo", "Linh"]]
+  for sheet in sheets { OldBook.on_floor.answer_next(sheet) }
+  expect working_after(["in Linh", "in Thảo", "break Linh", "back Linh"]) fails WrongAnswer {
+    message,
+  } and message == "its sheet isn't in order of clocking in at 09:00"
+}

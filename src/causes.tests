@@ -102,3 +102,12 @@ test "no cause is made up from counts that don't add up" {
     message: "its count for Linh doesn't add up",
   }
 }
+
+test "no cause is made up for an old book that gives a tie to whoever clocked in later" {
+  // Neither has a turn in the old book, and Mai's request only counts in the new.
+  for _ in 0..2 { OldBook.assign.answer_next("Mai") }
+  expect cause_for(1, [
+    "09:00 walk-in Ana: Gel, asks for Mai",
+    "10:00 walk-in Bea: Gel",
+  ]) fails WrongAnswer { message: "it didn't give Bea to the fewest turns" }
+}
