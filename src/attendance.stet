@@ -2,6 +2,7 @@
 import ./day { Day, Punch, clock }
 import ./day_file { BadLine }
 import ./old_book { TurnBook, WrongAnswer }
+import ./rules
 
 // Records a punch, and returns who is on the floor after it, in the order that breaks ties.
 pub fn record(edit book: TurnBook, day: Day, punch: Punch, was_on_floor: [Size]) -> List<Size> {
@@ -20,6 +21,8 @@ pub fn record(edit book: TurnBook, day: Day, punch: Punch, was_on_floor: [Size])
   claim if succeeds {
     every id in result { id < day.technicians.size }
   }
+
+  claim if succeeds { rules.is_in_order_for_ties(day, result) }
 
   book.punch(day.name_of(punch.technician), punch.kind) catch e {
     fail BadLine { line: punch.line, message: e.reason }

@@ -3,6 +3,7 @@ import ./day { Day, Minute, Visit }
 import ./old_book { Tally, WrongAnswer }
 import ./old_turns { OldPick }
 import ./row { Row, Ticket }
+import ./rules
 import ./salon { Appointment, Salon, Seating }
 
 // Each of the ways that a technician's two counts can come apart.
@@ -62,6 +63,13 @@ pub fn find(
         and old_choice.is_true(pick.tallies, new_salon)
         and new_choice.is_true(pick.tallies, new_salon)
     }
+  }
+
+  // Where an explanation says that the old book's pick won a tie, she did clock in first.
+  claim if succeeds and result is some(:counts(winner, loser)) {
+    winner.old < loser.old
+      or (winner.old == loser.old
+        and rules.clocked_in_first(day, winner.technician, loser.technician))
   }
 
   if old_pick?.technician == new_pick { return none }

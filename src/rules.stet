@@ -11,6 +11,23 @@ pub spec fn is_working(punches: [Punch], technician: Size, minute: Int) -> Bool 
     is some(:clock_in | :end_break)
 }
 
+// Whether a technician's first punch of the day came no later than the other's.
+pub spec fn clocked_in_first(day: Day, technician: Size, other: Size) -> Bool {
+  every at, punch in day.punches {
+    if punch.technician == other {
+      any earlier in 0..=at { day.punches[earlier].technician == technician }
+    }
+  }
+}
+
+pub spec fn is_in_order_for_ties(day: Day, technicians: [Size]) -> Bool {
+  every later in 0..technicians.size {
+    every earlier in 0..=later {
+      clocked_in_first(day, technicians[earlier], technicians[later])
+    }
+  }
+}
+
 // Whether a customer would wait until this minute.
 pub spec fn would_stay(visit: Visit, minute: Int) -> Bool {
   minute < 24 * 60 and minute <= visit.arrives + (visit.patience else (24 * 60))
