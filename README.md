@@ -72,6 +72,6 @@ The proofs start from the day as it was read, and end at the figures that the re
 - A cause is about the technician that one of the books picked. A knock-on names the customer who is in her chair in the other book, and an upcoming appointment is her very next one, and too soon. Where counts decide, they're the two picks' own.
 - A customer's whole price goes to the technician who seated her. The amounts for each turn add up to the change in each technician's takings, and those for one turn to what the salon gains or loses by it.
 
-**Checked on every call**, since nothing is proved about Python: after each punch, its sheet has to have on the floor just those whom the punches put there. The old book's pick has to be on the floor, free, qualified and wanted. Where an explanation shows counts, their parts have to lead from the old count to the new one. Otherwise the command stops, and prints no report.
+**Checked on every call**, since nothing is proved about Python: after each punch, its sheet has to have on the floor just those whom the punches put there, in the order that they first clocked in. The old book's pick has to be on the floor, free, qualified and wanted. Where an explanation shows counts, their parts have to lead from the old count to the new one, and the old book's pick has to have had fewer turns there, or as many and have clocked in first. Otherwise the command stops, and prints no report.
 
-**Only tested:** reading the file, which punches are refused, that the sheet is in order of clocking in, the old book's rules, the order of the waiting line, that changes are looked for in every minute, which rule each part of a count is put down to, and all the printing, including the amounts as text, the salon's totals and the WAITING table. Generated days and the Saturday are compared with a separate, plain model of both books, which also works out every line that the report and the sheet should have. A day of 10,000 customers and 60 technicians takes about two seconds.
+**Only tested:** reading the file, which punches are refused, the old book's rules, the order of the waiting line, that changes are looked for in every minute, which rule each part of a count is put down to, and all the printing, including the amounts as text, the salon's totals and the WAITING table. Generated days and the Saturday are compared with a separate, plain model of both books, which also works out every line that the report and the sheet should have. A day of 10,000 customers and 60 technicians takes about two seconds.

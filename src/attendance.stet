@@ -44,5 +44,9 @@ pub fn record(edit book: TurnBook, day: Day, punch: Punch, was_on_floor: [Size])
     }
   }
 
+  if not on_floor.map(id => day.place_for_ties(id)).is_sorted() {
+    fail WrongAnswer { message: "its sheet isn't in order of clocking in at {clock(punch.time)}" }
+  }
+
   on_floor
 }

@@ -91,7 +91,9 @@ pub fn find(
   pick = old_pick else panic("the old book picks someone when the new book's pick is free")
   old_choice = counts(day, pick.technician, pick.tallies, old_salon, new_salon)
   new_choice = counts(day, technician, pick.tallies, old_salon, new_salon)
-  if old_choice.old > new_choice.old or deciding_sources(old_choice, new_choice).is_empty() {
+  is_out_of_turn = (old_choice.old, day.place_for_ties(pick.technician))
+    > (new_choice.old, day.place_for_ties(technician))
+  if is_out_of_turn or deciding_sources(old_choice, new_choice).is_empty() {
     fail WrongAnswer { message: "it didn't give {visit.customer} to the fewest turns" }
   }
 

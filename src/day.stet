@@ -101,6 +101,11 @@ pub fn Day.technician_named(self, name: Str) -> Size? {
   @technicians.find_where(technician => technician.name == name)
 }
 
+// A tie goes to the lower place, which is that of her first punch.
+pub fn Day.place_for_ties(self, technician: Size) -> Size {
+  @punches.find_where(punch => punch.technician == technician) else @punches.size
+}
+
 // A service that starts late may end after midnight, which prints as 24:10.
 pub fn clock(minute: Int) -> Text { "{(minute / 60).zero_pad(2)}:{(minute % 60).zero_pad(2)}" }
 
