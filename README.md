@@ -61,7 +61,7 @@ The proofs start from the day as it was read, and end at the figures that the re
 - In both books, nobody is given a customer on a break or while clocked out. That rests on the check of Python's sheet, below.
 - In the new book, no customer waits through a minute in which a technician sits idle who could have taken her.
 - In the new book, a walk-in or a request only goes to someone who can finish before her next appointment. That's for the service that the customer came for, since a change in the chair may overrun.
-- In the new book, a customer never goes past a technician with fewer turns who could have taken her, and who stays idle in that minute.
+- In the new book, a customer never goes past a technician who could have taken her, and who stays idle in that minute, if that technician has fewer turns, or as many and clocked in first.
 - A technician's count in the new book is exactly the worth of her customers' services, so being passed over costs nothing.
 - Every turn that differs between the books has a cause on record.
 

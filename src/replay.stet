@@ -43,7 +43,7 @@ pub fn play(day: Day) -> Replay {
   }
 
   // And there, a walk-in only goes to someone who can finish before her next appointment, and never
-  // past someone with fewer turns who could have taken her.
+  // past someone who could have taken her and had fewer turns, or as many and clocked in first.
   claim if succeeds { rules.leaves_time_for_appointments(day, result.new) }
   claim if succeeds { rules.favors_fewest_turns(day, result.new) }
 

@@ -48,6 +48,7 @@ spec fn Desk.has_floor_at(self, day: Day, minute: Int) -> Bool {
   @punches_done <= day.punches.size
     and every id, punch in day.punches { (id < @punches_done) == (punch.time <= minute) }
     and every id in @on_floor { id < day.technicians.size }
+    and rules.is_in_order_for_ties(day, @on_floor)
     and every id in 0..day.technicians.size {
       @on_floor.has(id) == rules.is_working(day.punches, id, minute)
     }

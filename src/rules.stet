@@ -136,7 +136,8 @@ pub spec fn halves_by(salon: Salon, technician: Size, minute: Int) -> Int {
   })
 }
 
-// Nobody who could have taken this customer had fewer turns than the technician who did.
+// Nobody who could have taken this customer had fewer turns than the technician who did, or as
+// many and an earlier start to her day.
 pub spec fn has_fewest_turns(
   day: Day,
   salon: Salon,
@@ -146,7 +147,9 @@ pub spec fn has_fewest_turns(
 ) -> Bool {
   every other in 0..day.technicians.size {
     if could_have_taken(day, salon, other, visit, minute) {
-      halves_by(salon, technician, minute) <= halves_by(salon, other, minute)
+      hers = halves_by(salon, technician, minute)
+      theirs = halves_by(salon, other, minute)
+      hers < theirs or (hers == theirs and clocked_in_first(day, technician, other))
     }
   }
 }
