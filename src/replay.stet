@@ -37,7 +37,8 @@ pub fn play(day: Day) -> Replay {
     rules.only_seats_suitably(day, result.old) and rules.only_seats_suitably(day, result.new)
   }
 
-  // In the new book, no customer waits through a minute in which a technician could have taken her.
+  // In the new book, no customer waits through a minute in which a technician could have taken her,
+  // but sat idle or took someone from behind her in line.
   claim if succeeds {
     rules.nobody_waits_needlessly(day, result.new, until: 24 * 60)
   }
@@ -138,7 +139,12 @@ fn Desk.serve_waiting(edit self, day: Day, now: Minute) {
   line = replace(edit @waiting, [])
   for at, visit_id in line {
     invariant @replay.is_sound(day, now) and @replay.has_no_ticket_after(now)
-    invariant @has_no_stray_in_line(day, now + 1)
+    invariant @has_no_stray_in_line(day, now + 1) and is_in_order(day, @waiting)
+    invariant every id in @waiting { line[..at].has(id) }
+    invariant every next in at..line.size {
+      has_seated_only_those_ahead(day, @replay.new, line[next], now)
+    }
+
     invariant every id, each in day.visits {
       if rules.is_present(each, now) and not @replay.new.has_seated(id) {
         line[at..].has(id) or @has_dealt_with(day, id, each, now)
@@ -166,11 +172,16 @@ fn Desk.offer(edit self, day: Day, visit_id: Size, now: Minute) {
   proved require @replay.is_sound(day, now) and @replay.has_no_ticket_after(now)
   proved require @has_floor_at(day, now)
   proved require day.visits.get(visit_id) is some(visit) and rules.is_present(visit, now)
+  proved require has_seated_only_those_ahead(day, @replay.new, visit_id, now)
+  claim every id: Size {
+    id == visit_id or @replay.new.seating(id) == (old @replay.new).seating(id)
+  }
+
   claim if succeeds {
     @replay.is_sound(day, now) and @replay.has_no_ticket_after(now)
   }
 
-  claim if succeeds { continues(@replay.new, old @replay.new, now) }
+  claim if succeeds { continues(day, @replay.new, old @replay.new, now) }
   claim if succeeds { not rules.waits_needlessly(day, @replay.new, visit_id, now) }
   claim every id: Size {
     every each: Appointment {
@@ -187,7 +198,7 @@ fn Desk.offer(edit self, day: Day, visit_id: Size, now: Minute) {
     none
   }
 
-  new_pick = if waits_in_new { @pick_by_new_book(day, visit, now) } else { none }
+  new_pick = if waits_in_new { @pick_by_new_book(day, visit_id, now) } else { none }
 
   if waits_in_old
       and waits_in_new
@@ -202,20 +213,23 @@ fn Desk.offer(edit self, day: Day, visit_id: Size, now: Minute) {
 }
 
 // Restates `whose_turn`'s claims in the terms of the whole day's rules.
-fn Desk.pick_by_new_book(self, day: Day, visit: Visit, now: Minute) -> Size? {
+fn Desk.pick_by_new_book(self, day: Day, visit_id: Size, now: Minute) -> Size? {
+  proved require visit_id < day.visits.size
+    and has_seated_only_those_ahead(day, @replay.new, visit_id, now)
   proved require @replay.is_sound(day, now) and @replay.has_no_ticket_after(now)
   proved require @has_floor_at(day, now)
   claim if result is some(chosen) {
     @on_floor.has(chosen)
-      and @replay.new.may_take(chosen, visit, now)
-      and rules.has_fewest_turns(day, @replay.new, chosen, visit, now)
+      and @replay.new.may_take(chosen, day.visits[visit_id], now)
+      and rules.has_fewest_turns(day, @replay.new, chosen, visit_id, now)
   } else {
     every id in 0..day.technicians.size {
-      not rules.could_have_taken(day, @replay.new, id, visit, now)
+      not rules.could_have_taken(day, @replay.new, id, visit_id, now)
     }
   }
 
-  proof nobody_is_overlooked(day, @replay, visit, now)
+  visit = day.visits[visit_id]
+  proof nobody_is_overlooked(day, @replay, visit_id, now)
   proof free_counts_are_final(@replay.new, visit, now)
   @replay.new.whose_turn(visit, @on_floor, now)
 }

@@ -91,6 +91,14 @@ test "an appointment that has left no longer keeps her technician from walk-ins"
   ]) == ["nobody", "Linh 11:30"]
 }
 
+test "an appointment in her last minute still goes ahead of a walk-in" {
+  (time, waits) = each(("11:00", ", waits 0 min"), ("23:59", ""))
+  expect by_new_book([
+    "{time} walk-in Ana: Acrylic, waits 0 min",
+    "{time} appointment Zoe: Gel, with Linh{waits}",
+  ]) == ["nobody", "Linh {time}"]
+}
+
 // Returns the service that the first customer ended up with, when it ended, and the two counts.
 fn after_changes(visit: Str) -> (Text, Text, List<Int>) {
   salon = play(opening_with([visit])).new

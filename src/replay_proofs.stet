@@ -67,13 +67,34 @@ spec fn Desk.has_no_stray_in_line(self, day: Day, now: Int) -> Bool {
   }
 }
 
-// The line has everyone who has been greeted, is still there, and waits in the new salon.
-spec fn Desk.has_line_at(self, day: Day, now: Int) -> Bool {
-  @has_no_stray_in_line(day, now) and every id, visit in day.visits {
-    if id < @arrivals_done and rules.would_stay(visit, now) and not @replay.new.has_seated(id) {
-      @waiting.has(id)
+spec fn is_in_order(day: Day, line: [Size]) -> Bool {
+  every later in 0..line.size {
+    every earlier in 0..later {
+      rules.place_in_line(day, line[earlier]) < rules.place_in_line(day, line[later])
     }
   }
+}
+
+// Whoever has been seated in this minute was ahead of this customer in line.
+spec fn has_seated_only_those_ahead(day: Day, salon: Salon, visit_id: Size, now: Int) -> Bool {
+  every other: Size {
+    if salon.seating(other)?.ticket.start == now {
+      rules.place_in_line(day, other) < rules.place_in_line(day, visit_id)
+    }
+  }
+}
+
+// The line is in order, and has everyone who has been greeted, is still there, and waits in the new
+// salon.
+spec fn Desk.has_line_at(self, day: Day, now: Int) -> Bool {
+  @has_no_stray_in_line(day, now)
+    and is_in_order(day, @waiting)
+    and every id in @waiting { id < @arrivals_done }
+    and every id, visit in day.visits {
+      if id < @arrivals_done and rules.would_stay(visit, now) and not @replay.new.has_seated(id) {
+        @waiting.has(id)
+      }
+    }
 }
 
 // A customer who was offered in this minute and not seated: nobody could take her, and she's back
@@ -90,7 +111,7 @@ spec fn Desk.has_dealt_with(self, day: Day, visit_id: Size, visit: Visit, now: I
 }
 
 // Whether `later` keeps all that `earlier` had up to this minute, and adds no seating before it.
-spec fn continues(later: Salon, earlier: Salon, now: Int) -> Bool {
+spec fn continues(day: Day, later: Salon, earlier: Salon, now: Int) -> Bool {
   keeps_seatings = every visit_id: Size {
     if earlier.seating(visit_id) is some(was) {
       later.seating(visit_id) is some(seated)
@@ -104,14 +125,18 @@ spec fn continues(later: Salon, earlier: Salon, now: Int) -> Bool {
   keeps_seatings and every id: Size {
     every minute in 0..=now {
       rules.halves_by(later, id, minute) == rules.halves_by(earlier, id, minute)
-        and if rules.was_busy(earlier, id, minute) { rules.was_busy(later, id, minute) }
+        and every place: Int {
+          if rules.was_busy(day, earlier, id, minute, place) {
+            rules.was_busy(day, later, id, minute, place)
+          }
+        }
     }
   }
 }
 
 // What happens afterward can't make a wait needless, or a pick unfair.
 proof fn the_past_stands(day: Day, later: Salon, earlier: Salon, now: Int) {
-  require continues(later, earlier, now)
+  require continues(day, later, earlier, now)
 
   claim every visit_id in 0..day.visits.size {
     every minute in 0..=now {
@@ -121,11 +146,11 @@ proof fn the_past_stands(day: Day, later: Salon, earlier: Salon, now: Int) {
     }
   }
 
-  claim every visit in day.visits {
+  claim every visit_id in 0..day.visits.size {
     every minute in 0..=now {
       every id: Size {
-        if rules.has_fewest_turns(day, earlier, id, visit, minute) {
-          rules.has_fewest_turns(day, later, id, visit, minute)
+        if rules.has_fewest_turns(day, earlier, id, visit_id, minute) {
+          rules.has_fewest_turns(day, later, id, visit_id, minute)
         }
       }
     }
@@ -133,12 +158,13 @@ proof fn the_past_stands(day: Day, later: Salon, earlier: Salon, now: Int) {
 }
 
 // `whose_turn` overlooks nobody who could take a customer by the day's own facts.
-proof fn nobody_is_overlooked(day: Day, replay: Replay, visit: Visit, now: Minute) {
+proof fn nobody_is_overlooked(day: Day, replay: Replay, visit_id: Size, now: Minute) {
+  require visit_id < day.visits.size and has_seated_only_those_ahead(day, replay.new, visit_id, now)
   require replay.is_sound(day, now) and replay.has_no_ticket_after(now)
 
   claim every id in 0..day.technicians.size {
-    if rules.could_have_taken(day, replay.new, id, visit, now) {
-      replay.new.may_take(id, visit, now)
+    if rules.could_have_taken(day, replay.new, id, visit_id, now) {
+      replay.new.may_take(id, day.visits[visit_id], now)
     }
   }
 }

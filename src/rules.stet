@@ -63,9 +63,22 @@ pub spec fn was_seated_by(salon: Salon, visit_id: Size, minute: Int) -> Bool {
   salon.seating(visit_id) is some(seated) and seated.ticket.start <= minute
 }
 
-pub spec fn was_busy(salon: Salon, technician: Size, minute: Int) -> Bool {
-  salon.stations.get(technician) is some(station)
-    and any ticket in station.row.tickets { ticket.start <= minute < ticket.end }
+// Appointments go first and then walk-ins, each in order of arrival.
+pub spec fn place_in_line(day: Day, visit_id: Size) -> Int {
+  if day.visits.get(visit_id)?.kind is some(:appointment(_)) {
+    visit_id
+  } else {
+    day.visits.size + visit_id
+  }
+}
+
+// Whether a technician had a customer when this minute's seating reached `place` in the line. One
+// from further back, whom she took later in the same minute, is no excuse.
+pub spec fn was_busy(day: Day, salon: Salon, technician: Size, minute: Int, place: Int) -> Bool {
+  salon.stations.get(technician) is some(station) and any ticket in station.row.tickets {
+    ticket.start <= minute < ticket.end
+      and (ticket.start < minute or place_in_line(day, ticket.visit) <= place)
+  }
 }
 
 // Whether a technician has an appointment before `end` who, as `minute` begins, has neither been
@@ -85,16 +98,17 @@ pub spec fn is_booked_before(
   }
 }
 
-// Whether a technician sat idle through a minute in which she could have started on this customer.
+// Whether a technician could have started on this customer, when her place in line came up.
 pub spec fn could_have_taken(
   day: Day,
   salon: Salon,
   technician: Size,
-  visit: Visit,
+  visit_id: Size,
   minute: Int,
 ) -> Bool {
+  visit = day.visits.get(visit_id) else return false
   suits(day, technician, visit, minute)
-    and not was_busy(salon, technician, minute)
+    and not was_busy(day, salon, technician, minute, place_in_line(day, visit_id))
     and (visit.kind is :appointment(_)
       or not is_booked_before(day, salon, technician, minute + visit.service.minutes, minute))
 }
@@ -105,7 +119,7 @@ pub spec fn waits_needlessly(day: Day, salon: Salon, visit_id: Size, minute: Int
     and is_present(visit, minute)
     and not was_seated_by(salon, visit_id, minute)
     and any technician in 0..day.technicians.size {
-      could_have_taken(day, salon, technician, visit, minute)
+      could_have_taken(day, salon, technician, visit_id, minute)
     }
 }
 
@@ -116,7 +130,8 @@ pub spec fn nobody_waits_needlessly(day: Day, salon: Salon, until: Int) -> Bool 
 }
 
 // No walk-in or request was started who, with the service that she came for, would run into one of
-// her technician's appointments. One who gave up in that very minute no longer counts.
+// her technician's appointments. One who gives up in that very minute is left to
+// `nobody_waits_needlessly`, since she's ahead of the walk-in in line.
 pub spec fn leaves_time_for_appointments(day: Day, salon: Salon) -> Bool {
   every visit_id, visit in day.visits {
     if salon.seating(visit_id) is some(seated) and visit.kind is not :appointment(_) {
@@ -142,11 +157,11 @@ pub spec fn has_fewest_turns(
   day: Day,
   salon: Salon,
   technician: Size,
-  visit: Visit,
+  visit_id: Size,
   minute: Int,
 ) -> Bool {
   every other in 0..day.technicians.size {
-    if could_have_taken(day, salon, other, visit, minute) {
+    if could_have_taken(day, salon, other, visit_id, minute) {
       hers = halves_by(salon, technician, minute)
       theirs = halves_by(salon, other, minute)
       hers < theirs or (hers == theirs and clocked_in_first(day, technician, other))
@@ -155,9 +170,9 @@ pub spec fn has_fewest_turns(
 }
 
 pub spec fn favors_fewest_turns(day: Day, salon: Salon) -> Bool {
-  every visit_id, visit in day.visits {
+  every visit_id in 0..day.visits.size {
     if salon.seating(visit_id) is some(seated) {
-      has_fewest_turns(day, salon, seated.technician, visit, seated.ticket.start)
+      has_fewest_turns(day, salon, seated.technician, visit_id, seated.ticket.start)
     }
   }
 }
