@@ -48,6 +48,13 @@ pub fn play(day: Day) -> Replay {
   claim if succeeds { rules.leaves_time_for_appointments(day, result.new) }
   claim if succeeds { rules.favors_fewest_turns(day, result.new) }
 
+  // In both, a customer is timed, counted and charged for the service that she came for, with each
+  // change that her technician could make. The last can come due a day after 23:59.
+  claim if succeeds {
+    rules.has_true_tickets(day, result.old, 23 * 60 + 59 + 24 * 60)
+      and rules.has_true_tickets(day, result.new, 23 * 60 + 59 + 24 * 60)
+  }
+
   // Every turn that differs has a cause.
   claim if succeeds { rules.has_every_parting(result) }
 
@@ -58,6 +65,7 @@ pub fn play(day: Day) -> Replay {
 
   for now in 0..minutes_per_day {
     invariant desk.replay.is_sound(day, now) and desk.replay.has_no_ticket_after(now - 1)
+    invariant desk.replay.has_true_tickets(day, now - 1)
     invariant desk.has_floor_at(day, now - 1)
     invariant desk.has_greeted(day, now - 1) and desk.has_line_at(day, now)
 
@@ -70,6 +78,7 @@ pub fn play(day: Day) -> Replay {
   // Nobody is seated after midnight, but someone in a chair can still change her mind.
   for now in minutes_per_day..2 * minutes_per_day {
     invariant desk.replay.is_sound(day, now) and desk.replay.has_no_ticket_after(now - 1)
+    invariant desk.replay.has_true_tickets(day, now - 1)
 
     desk.replay.change_services(day, now)
   }
@@ -80,7 +89,8 @@ pub fn play(day: Day) -> Replay {
 
 fn Replay.change_services(edit self, day: Day, now: Int) {
   proved require @is_sound(day, now) and @has_no_ticket_after(now - 1)
-  claim @is_sound(day, now) and @has_no_ticket_after(now - 1)
+  proved require @has_true_tickets(day, now - 1)
+  claim @is_sound(day, now) and @has_no_ticket_after(now - 1) and @has_true_tickets(day, now)
   claim every id: Size { @new.has_seated(id) == (old @new).has_seated(id) }
 
   // The changes that are due are made in both salons.
@@ -130,8 +140,11 @@ fn Desk.greet_arrivals(edit self, day: Day, now: Minute) {
 fn Desk.serve_waiting(edit self, day: Day, now: Minute) {
   proved require @replay.is_sound(day, now) and @replay.has_no_ticket_after(now - 1)
   proved require @has_floor_at(day, now) and @has_greeted(day, now) and @has_line_at(day, now)
+  proved require @replay.has_true_tickets(day, now)
   claim if succeeds {
-    @replay.is_sound(day, now + 1) and @replay.has_no_ticket_after(now)
+    @replay.is_sound(day, now + 1)
+      and @replay.has_no_ticket_after(now)
+      and @replay.has_true_tickets(day, now)
   }
 
   claim if succeeds { @has_line_at(day, now + 1) }
@@ -139,6 +152,7 @@ fn Desk.serve_waiting(edit self, day: Day, now: Minute) {
   line = replace(edit @waiting, [])
   for at, visit_id in line {
     invariant @replay.is_sound(day, now) and @replay.has_no_ticket_after(now)
+    invariant @replay.has_true_tickets(day, now)
     invariant @has_no_stray_in_line(day, now + 1) and is_in_order(day, @waiting)
     invariant every id in @waiting { line[..at].has(id) }
     invariant every next in at..line.size {
@@ -170,7 +184,7 @@ fn Desk.serve_waiting(edit self, day: Day, now: Minute) {
 // Offers a customer to each book that hasn't seated her yet.
 fn Desk.offer(edit self, day: Day, visit_id: Size, now: Minute) {
   proved require @replay.is_sound(day, now) and @replay.has_no_ticket_after(now)
-  proved require @has_floor_at(day, now)
+  proved require @has_floor_at(day, now) and @replay.has_true_tickets(day, now)
   proved require day.visits.get(visit_id) is some(visit) and rules.is_present(visit, now)
   proved require has_seated_only_those_ahead(day, @replay.new, visit_id, now)
   claim every id: Size {
@@ -181,6 +195,7 @@ fn Desk.offer(edit self, day: Day, visit_id: Size, now: Minute) {
     @replay.is_sound(day, now) and @replay.has_no_ticket_after(now)
   }
 
+  claim if succeeds { @replay.has_true_tickets(day, now) }
   claim if succeeds { continues(day, @replay.new, old @replay.new, now) }
   claim if succeeds { not rules.waits_needlessly(day, @replay.new, visit_id, now) }
   claim every id: Size {

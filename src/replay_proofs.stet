@@ -19,6 +19,10 @@ spec fn Replay.has_no_ticket_after(self, minute: Int) -> Bool {
   @old.has_no_ticket_after(minute) and @new.has_no_ticket_after(minute)
 }
 
+spec fn Replay.has_true_tickets(self, day: Day, minute: Int) -> Bool {
+  rules.has_true_tickets(day, @old, minute) and rules.has_true_tickets(day, @new, minute)
+}
+
 // The stations only expect appointments who are still to be seated, and would stay until then.
 spec fn expects_only_those_to_come(day: Day, salon: Salon, minute: Int) -> Bool {
   every id: Size {

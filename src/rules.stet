@@ -1,9 +1,10 @@
 // NOTES.md's rules, in terms of a day's file and the tickets that a book wrote for it. They don't
 // mention the attendance sheet, the waiting line or the lists of appointments, so a slip in keeping
 // one of those can't hide here. Only claims use them.
-import ./day { Day, Punch, Visit }
+import ./day { Day, Minute, Punch, Technician, Visit }
 import ./replay { Replay }
-import ./salon { Salon }
+import ./row { Ticket }
+import ./salon { Salon, after_change }
 
 // Whether her latest punch by this minute put her to work.
 pub spec fn is_working(punches: [Punch], technician: Size, minute: Int) -> Bool {
@@ -55,6 +56,38 @@ pub spec fn only_seats_suitably(day: Day, salon: Salon) -> Bool {
       day.visits.get(visit_id) is some(visit)
         and is_present(visit, seated.ticket.start)
         and suits(day, seated.technician, visit, seated.ticket.start)
+    }
+  }
+}
+
+// What the ticket of a customer who sat down at `start` should say by this minute: the service that
+// she came for, and then each change that has come due and that her technician does.
+pub spec fn due_ticket(
+  day: Day,
+  visit_id: Size,
+  visit: Visit,
+  who: Technician,
+  start: Minute,
+  minute: Int,
+) -> Ticket {
+  if minute <= start {
+    return Ticket {
+      visit: visit_id,
+      start,
+      end: start + visit.service.minutes,
+      service: visit.service,
+    }
+  }
+
+  after_change(due_ticket(day, visit_id, visit, who, start, minute - 1), who, day.visits, minute)
+}
+
+// Counts, takings and who is free all come from the tickets, so this ties them to the day's file.
+pub spec fn has_true_tickets(day: Day, salon: Salon, minute: Int) -> Bool {
+  every visit_id, visit in day.visits {
+    if salon.seating(visit_id) is some(seated) {
+      day.technicians.get(seated.technician) is some(who)
+        and seated.ticket == due_ticket(day, visit_id, visit, who, seated.ticket.start, minute)
     }
   }
 }
