@@ -1,3 +1,6 @@
+import random
+import ./day { clock }
+
 const saturday: [u8] = embed "../examples/saturday.txt"
 
 const heading = """
@@ -142,4 +145,74 @@ test "any kind of space separates words, so two names can't differ only in their
     heading + "technician Mai Anh: Gel\n09:00 in Mai Anh\n09:00 walk-in Ana: Gel, waits 5 min\n"
   expect parse(text + "technician Mai{space}Anh: Gel") fails BadLine { line: 8, .. }
   expect parse(text.replace(" ", space)) == parse(text)
+}
+
+// A number from `low` to `high`, which is often one of those two.
+fn edge_or_any(edit rng: random.Rng, low: Int, high: Int) -> Int {
+  [low, high, low + rng.below(high - low + 1)][rng.below(3)]
+}
+
+fn random_service(edit rng: random.Rng, name: Str) -> Service {
+  Service {
+    name,
+    minutes: edge_or_any(edit rng, 1, 1440),
+    price: Usd.units(edge_or_any(edit rng, 0, 100_000_000)),
+    worth: Worth.all[rng.below(2)],
+  }
+}
+
+// Returns a visit for a salon where Linh and Mai do all the services, and its line in the file.
+fn random_visit(edit rng: random.Rng, services: [Service]) -> (Visit, Text) {
+  service = services[rng.below(services.size)]
+  var visit = Visit { customer: "Mrs Park", arrives: edge_or_any(edit rng, 0, 1439), service }
+  var word = "walk-in", details: List<Text> = [service.name]
+  wanted = rng.below(2)
+  match rng.below(3) {
+    0 => {
+      visit.kind = :request(wanted)
+      details.push("asks for {["Linh", "Mai"][wanted]}")
+    }
+    1 => {
+      visit.kind = :appointment(wanted)
+      word = "appointment"
+      details.push("with {["Linh", "Mai"][wanted]}")
+    }
+    else => {}
+  }
+
+  var last = Change { after: 0, service }
+  while last.after + 1 < last.service.minutes and rng.below(2) == 0 {
+    after = edge_or_any(edit rng, last.after + 1, last.service.minutes - 1)
+    last = Change { after, service: services[rng.below(services.size)] }
+    visit.changes.push(last)
+    details.push("changes to {last.service.name} after {after} min")
+  }
+
+  if rng.below(3) > 0 {
+    patience = edge_or_any(edit rng, 0, 1440)
+    visit.patience = patience
+    details.insert(1 + rng.below(details.size), "waits {patience} min")
+  }
+
+  line = "{clock(visit.arrives)} {word} Mrs Park: {details.join(", ")}"
+  (visit, line)
+}
+
+// The model in model.tests is given the day as it was read, so it can't notice a slip in reading.
+test "any services and visits are read just as they were written" (seed: u64) {
+  var rng = random.new(seed), lines = List<Text>(), visits = List<Visit>()
+  services = [random_service(edit rng, "Gel"), random_service(edit rng, "Brow wax")]
+  for each in services {
+    worth = if each.worth is :half_turn { "half" } else { "full" }
+    lines.push("service {each.name}: {each.minutes} min, ${each.price}, {worth} turn")
+  }
+
+  lines.push("technician Linh: Gel, Brow wax\ntechnician Mai: Brow wax, Gel")
+  for _ in 0..8 {
+    (visit, line) = random_visit(edit rng, services)
+    visits.push(visit)
+    lines.push(line)
+  }
+
+  expect parse(lines.join("\n")).visits == visits.sorted_by(visit => visit.arrives)
 }
