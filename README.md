@@ -20,7 +20,7 @@ Keep the folder main.foreign beside the program, since it holds the Python. This
 
 Each book runs the whole day by itself, so one different turn leads to others. A *knock-on* names the customer who kept a technician busy in just one book. In a count, *earlier differences* is the part that comes from having had different customers.
 
-It exits with 1 for a mistake in the day, 2 for a wrong option or a file that can't be read, 3 if output was lost, and 4 if the Python book gives an impossible answer.
+It exits with 1 for a mistake in the day, 2 for a wrong option or a file that can't be read, 3 if output was lost, and 4 if the Python book's answer fails one of the checks below. A closed pipe ends it quietly with 141. A fault in the program exits with 101, and so does Python raising an exception or giving a value of the wrong kind, such as a negative count.
 
 ## The two books
 In both, a walk-in goes to the free, qualified technician with the fewest turns, and a tie goes to whoever first clocked in. A customer who asked for someone, or booked with her, waits for her.

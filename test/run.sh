@@ -15,3 +15,11 @@ if [ -w /dev/full ]; then
   test "$code" -eq 3
   grep -q 'the output is incomplete' errors
 fi
+
+# If the reader has gone, as after `| head`, it ends quietly with 141.
+mkfifo pipe
+exec 3<> pipe 4> pipe 3<&-
+code=0
+"$PROGRAM" "$examples/saturday.txt" >&4 2> errors || code=$?
+test "$code" -eq 141
+test ! -s errors
