@@ -58,11 +58,11 @@ The proofs start from the day as it was read, and end at the figures that the re
 
 **Proved of the whole day** (src/rules.stet has the exact terms)
 - In both books, a customer is only seated while she's there, with someone who does the service that she came for, and with the one that she asked for or booked, if any. Nobody has two customers at once, and no customer is seated twice.
-- In both books, a customer's price, length and worth are those of the service that she came for, and then of each change that comes due while she's in the chair, if her technician does it.
+- In both books, a customer is timed and charged for the service that she came for, or else for the latest change that came due while she was in the chair and that her technician does.
 - In both books, nobody is given a customer on a break or while clocked out. That rests on the check of Python's sheet, below.
 - In the new book, no customer waits through a minute in which a technician who could have taken her sits idle, or takes someone from behind her in line. The line has appointments first and then walk-ins, each in order of arrival.
 - In the new book, a walk-in or a request only goes to someone who can finish before her next appointment. That's for the service that the customer came for, since a change in the chair may overrun.
-- In the new book, a customer never goes past a technician who could have taken her and has fewer turns, or as many and clocked in first.
+- In the new book, a customer never goes past a technician who could have taken her and has fewer turns, or as many and clocked in first. Ties rest on the check of Python's sheet too.
 - A technician's count in the new book is exactly the worth of her customers' services, so being passed over costs nothing.
 - Every turn that differs between the books has a cause on record.
 
@@ -75,4 +75,4 @@ The proofs start from the day as it was read, and end at the figures that the re
 
 **Checked on every call**, since nothing is proved about Python: after each punch, its sheet has to have on the floor just those whom the punches put there, in the order that they first clocked in. The old book's pick has to be on the floor, free, qualified and wanted. Where an explanation shows counts, their parts have to lead from the old count to the new one, and the old book's pick has to have had fewer turns there, or as many and have clocked in first. Otherwise the command stops, and prints no report.
 
-**Only tested:** reading the file, which punches are refused, the old book's rules, which rule each part of a count is put down to, and all the printing, including the amounts as text, the salon's totals and the WAITING table. Generated days and the Saturday are compared with a separate, plain model of both books, which also works out every line that the report and the sheet should have. A day of 10,000 customers and 60 technicians takes about two seconds.
+**Only tested:** reading the file, which punches are refused, the old book's rules and the order in which it's offered customers, which rule each part of a count is put down to, and all the printing, including the amounts as text, the salon's totals and the WAITING table. Generated days and the Saturday are compared with a separate, plain model of both books, which also works out every line that the report and the sheet should have. A day of 10,000 customers and 60 technicians takes a few seconds.

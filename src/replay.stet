@@ -48,8 +48,8 @@ pub fn play(day: Day) -> Replay {
   claim if succeeds { rules.leaves_time_for_appointments(day, result.new) }
   claim if succeeds { rules.favors_fewest_turns(day, result.new) }
 
-  // In both, a customer is timed, counted and charged for the service that she came for, with each
-  // change that her technician could make. The last can come due a day after 23:59.
+  // In both, a customer is timed and charged for the service that she came for, with each change
+  // that her technician could make. The last can come due a day after 23:59.
   claim if succeeds {
     rules.has_true_tickets(day, result.old, 23 * 60 + 59 + 24 * 60)
       and rules.has_true_tickets(day, result.new, 23 * 60 + 59 + 24 * 60)

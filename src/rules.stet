@@ -1,6 +1,6 @@
 // NOTES.md's rules, in terms of a day's file and the tickets that a book wrote for it. They don't
-// mention the attendance sheet, the waiting line or the lists of appointments, so a slip in keeping
-// one of those can't hide here. Only claims use them.
+// read the attendance sheet, the list of who is waiting or the lists of appointments, so a slip in
+// keeping one of those can't hide here. Only claims use them.
 import ./day { Day, Minute, Punch, Technician, Visit }
 import ./replay { Replay }
 import ./row { Ticket }
@@ -82,7 +82,8 @@ pub spec fn due_ticket(
   after_change(due_ticket(day, visit_id, visit, who, start, minute - 1), who, day.visits, minute)
 }
 
-// Counts, takings and who is free all come from the tickets, so this ties them to the day's file.
+// Takings, who is free and the new book's counts all come from the tickets, so this ties them to
+// the day's file.
 pub spec fn has_true_tickets(day: Day, salon: Salon, minute: Int) -> Bool {
   every visit_id, visit in day.visits {
     if salon.seating(visit_id) is some(seated) {
