@@ -5,6 +5,7 @@ import ./old_turns { OldPick }
 import ./row { Row, Ticket }
 import ./rules
 import ./salon { Appointment, Salon, Seating }
+import ./time_off { Stop }
 
 // Each of the ways that a technician's two counts can come apart.
 pub type Source = half_turns | requests | appointments | breaks | skills | changes | earlier_turns
@@ -17,6 +18,7 @@ pub data Counts { technician: Size, old: Int, new: Int, gaps: List<Gap> }
 
 pub type Cause =
   | would_be_late(technician: Size, Appointment)  // The old book's pick had no time for her.
+  | would_overrun(technician: Size, Stop)         // The old book's pick stops too soon.
   | busy_in_new(Seating)                          // The old book's pick had another customer.
   | busy_in_old(Seating)                          // The new book's pick had another customer.
   | counts(old_pick: Counts, new_pick: Counts)    // Both picks could have taken her in both books.
@@ -54,6 +56,9 @@ pub fn find(
         and new_salon.expects(technician, next)
         and next.time < now + visit.service.minutes
         and every other in new_salon.stations[technician].appointments { next.time <= other.time }
+      :would_overrun(technician, stop) => old_pick?.technician == technician
+        and new_salon.stations[technician].time_off.next_stop(now) == stop
+        and stop.finish_by < now + visit.service.minutes
       :busy_in_new(held) =>
         old_pick?.technician == held.technician and is_in_chair(new_salon, held, now)
       :busy_in_old(held) => new_pick == held.technician and is_in_chair(old_salon, held, now)
@@ -79,6 +84,7 @@ pub fn find(
     return match obstacle {
       :busy(ticket) => :busy_in_new(Seating { technician, ticket })
       :would_be_late(appointment) => :would_be_late(technician, appointment)
+      :would_overrun(stop) => :would_overrun(technician, stop)
       :unqualified => panic("skills are the same in both salons")
     }
   }

@@ -60,12 +60,17 @@ fn outcome(day: Day, visit: Visit, seating: Seating?) -> Text {
 
 fn why(day: Day, visit: Visit, parting: Parting) -> List<Text> {
   now = clock(parting.time)
+  end = clock(parting.time + visit.service.minutes)
   match parting.cause {
     :would_be_late(technician, appointment) => [
       "Upcoming appointment.",
-      "Starting at {now}, {day.name_of(technician)} would finish at "
-        + "{clock(parting.time + visit.service.minutes)}, and "
+      "Starting at {now}, {day.name_of(technician)} would finish at {end}, and "
         + "{customer(day, appointment.visit)} is booked for {clock(appointment.time)}.",
+    ]
+    :would_overrun(technician, stop) => [
+      if stop.ends_shift { "End of shift." } else { "Upcoming break." },
+      "Starting at {now}, {day.name_of(technician)} would finish at {end}, and "
+        + "stops at {clock(stop.time)}.",
     ]
     :busy_in_new(seating) => knock_on(day, now, seating, free_in: "old", busy_in: "new")
     :busy_in_old(seating) => knock_on(day, now, seating, free_in: "new", busy_in: "old")

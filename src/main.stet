@@ -1,7 +1,8 @@
-// whose-turn [--sheet] DAY
+// whose-turn [--sheet] [--protect N] DAY
 import cli
 import io
 import system
+import ./day { Minutes }
 import ./day_file { BadLine }
 import ./old_book { WrongAnswer }
 import ./replay
@@ -13,16 +14,17 @@ import ./takings
 // differs.
 data Options {
   day: cli.File,
-  sheet: Bool,  // list every customer and the closing counts, in place of the explanations
+  sheet: Bool,        // list every customer and the closing counts, in place of the explanations
+  protect: Minutes?,  // honor time off in the new book, which a walk-in may overrun by N minutes
 }
 
-Options is cli.Cli { day as "DAY" }
+Options is cli.Cli { day as "DAY", protect as "--protect N" }
 
 type Failure { exit_code: u8, message: Text }
 
 fn output_for(text: Str, options: Options) -> Text {
   day = day_file.parse(text)
-  played = replay.play(day)
+  played = replay.play(day, options.protect)
   if options.sheet { return sheet.both_books(day, played) }
   report.comparison(day, takings.turns(day, played))
 }

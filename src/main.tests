@@ -108,6 +108,22 @@ test "a wrong option exits with 2" with scenarios {
   })
 }
 
+test "--protect takes whole minutes from 0 to 1440, and anything else exits with 2" with scenarios {
+  with_tool(() => {
+    for good in ["0", "1440"] {
+      expect run_command("--protect {good} morning").exit_code == 0
+    }
+
+    for bad in [
+      "1441", "-1", "1.5", "1e2", "0x10", "1_0", "10m", "ten", "99999999999999999999", "",
+    ] {
+      result = run_command("morning --protect {bad}")
+      expect result.exit_code == 2 and result.stdout.is_empty()
+      expect result.stderr.contains("--protect")
+    }
+  })
+}
+
 test "a punch that Python refuses exits with 1" with scenarios {
   with_tool(() => {
     write_file("twice", morning + "12:00 in Mai")

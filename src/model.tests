@@ -1,6 +1,6 @@
 // A slow and obvious version of each book, written from README.md. It calls nothing of the
 // program's or of Python's, plays one book at a time, and recounts everything from its jobs.
-import ./day { Day, Service, Usd }
+import ./day { Day, Punch, Service, Usd }
 
 pub type Book = old_book | new_book
 
@@ -9,11 +9,17 @@ pub data Job { visit: Int, technician: Int, start: Int, end: Int, service: Servi
 // A technician was passed over for this visit, either on a break or for a skill.
 pub data Miss { visit: Int, technician: Int, on_break: Bool }
 
-// `jobs` is in the order that the customers were seated.
-pub data Model { day: Day, book: Book, jobs: List<Job> = [], missed: List<Miss> = [] }
+// `jobs` is in the order that the customers were seated. Only the new book is given `protect`.
+pub data Model {
+  day: Day,
+  book: Book,
+  protect: Int?,
+  jobs: List<Job> = [],
+  missed: List<Miss> = [],
+}
 
-pub fn play(day: Day, book: Book) -> Model {
-  var model = Model { day, book }
+pub fn play(day: Day, book: Book, protect: Int? = none) -> Model {
+  var model = Model { day, book, protect }
   last_end = 24 * 60 + 200  // The tests' services are shorter than 200 minutes.
   for now in 0..last_end {
     model.change_services(now)
@@ -71,6 +77,8 @@ fn Model.try_to_seat(edit self, id: Int, now: Int) {
       continue
     }
 
+    if @stop_in_the_way(technician, id, now) is not none { continue }
+
     if punch.kind is :start_break
         or not @day.technicians[technician].skills.has(visit.service.name) {
       passed_over.push(Miss { visit: id, technician, on_break: punch.kind is :start_break })
@@ -104,6 +112,23 @@ pub fn Model.appointment_before(self, technician: Int, end: Int, now: Int) -> In
   none
 }
 
+// Returns the position of her first `break` or `out` after this minute.
+fn Model.stop(self, technician: Int, now: Int) -> Int? {
+  @day.punches.find_where(
+    punch => punch.technician == technician
+      and punch.time > now
+      and punch.kind is :start_break | :clock_out
+  )
+}
+
+pub fn Model.stop_in_the_way(self, technician: Int, id: Int, now: Int) -> Punch? {
+  allowed = try @protect
+  visit = @day.visits[id]
+  if visit.kind is :appointment(_) { return none }
+  punch = @day.punches[try @stop(technician, now)]
+  if now + visit.service.minutes - punch.time > allowed { punch } else { none }
+}
+
 pub fn Model.halves(self, technician: Int) -> Int {
   hers = @jobs.filter(job => job.technician == technician)
   if @book is :new_book {
@@ -126,7 +151,7 @@ pub fn Model.earned_by(self, technician: Int) -> Usd {
 pub fn Model.when_offered(self, visit: Int, now: Int) -> Model {
   jobs = @jobs.filter(job => (job.start, @place_in_line(job.visit)) < (now, @place_in_line(visit)))
   missed = @missed.filter(miss => jobs.any(job => job.visit == miss.visit))
-  Model { day: @day, book: @book, jobs, missed }
+  Model { ..self, jobs, missed }
 }
 
 fn Model.place_in_line(self, visit: Int) -> Int {

@@ -144,6 +144,14 @@ fn Books.why(self, id: Int) -> List<Text> {
           + "and {@customer(next)} is booked for {time(@day.visits[next].arrives)}.",
       ]
     }
+
+    if then.new.stop_in_the_way(technician, id, now) is some(punch) {
+      return [
+        if punch.kind is :start_break { "Why: Upcoming break." } else { "Why: End of shift." },
+        "Starting at {time(now)}, {@name(technician)} would finish at {time(end)}, "
+          + "and stops at {time(punch.time)}.",
+      ]
+    }
   }
 
   winner = new_pick else panic("the new book could have used the old book's pick")

@@ -4,7 +4,7 @@ part replay_proofs
 
 import ./attendance
 import ./causes { Parting }
-import ./day { Day, Minute, Visit, minutes_per_day }
+import ./day { Day, Minute, Minutes, Visit, minutes_per_day }
 import ./old_book { Tally, TurnBook }
 import ./old_turns
 import ./rules
@@ -30,7 +30,8 @@ type Desk {
   arrivals_done: Size = 0,
 }
 
-pub fn play(day: Day) -> Replay {
+// With `protect`, the new book honors time off, and lets a walk-in run that far past a stop.
+pub fn play(day: Day, protect: Minutes? = none) -> Replay {
   // In neither book is a technician given a customer on a break or while clocked out, or one whose
   // service she doesn't do, or one who asked for or booked someone else.
   claim if succeeds {
@@ -60,7 +61,7 @@ pub fn play(day: Day) -> Replay {
 
   var desk = Desk {
     book: TurnBook.open(day.technicians),
-    replay: Replay { old: Salon(day), new: Salon(day) },
+    replay: Replay { old: Salon(day), new: Salon(day, protect) },
   }
 
   for now in 0..minutes_per_day {

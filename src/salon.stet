@@ -1,6 +1,7 @@
 // The salon floor as one book runs it, and the new book's rule for whose turn it is.
-import ./day { Day, Minute, Technician, Visit }
+import ./day { Day, Minute, Minutes, Technician, Visit }
 import ./row { Row, Ticket }
+import ./time_off { Stop, TimeOff }
 
 pub data Appointment { visit: Size, time: Minute }
 
@@ -9,6 +10,7 @@ pub type Station {
   pub readonly technician: Technician,
   pub readonly row: Row,
   pub readonly appointments: List<Appointment> = [],
+  pub readonly time_off: TimeOff,
 }
   // The earliest is first.
   claim every later in 0..@appointments.size {
@@ -16,7 +18,7 @@ pub type Station {
   }
 
 // Why a technician who is on the floor can't take a customer.
-pub type Obstacle = unqualified | busy(Ticket) | would_be_late(Appointment)
+pub type Obstacle = unqualified | busy(Ticket) | would_be_late(Appointment) | would_overrun(Stop)
 
 pub fn Station.obstacle(self, visit: Visit, now: Minute) -> Obstacle? {
   // An explanation passes this on, so it names the customer who is really in her chair, or else her
@@ -31,10 +33,13 @@ pub fn Station.obstacle(self, visit: Visit, now: Minute) -> Obstacle? {
   if not @technician.does(visit.service) { return :unqualified }
   if @row.in_chair(now) is some(ticket) { return :busy(ticket) }
 
-  // An appointment is kept even if it will run into the next one.
+  // An appointment is kept even if it will run into the next one, or into her time off.
   if visit.kind is :appointment(_) { return none }
   end = now + visit.service.minutes
-  :would_be_late(try @appointments.first_where(appointment => appointment.time < end))
+  if @appointments.first() is some(next) and next.time < end { return :would_be_late(next) }
+
+  stop = try @time_off.next_stop(now)
+  if end > stop.finish_by { :would_overrun(stop) } else { none }
 }
 
 // A ticket once this minute's change is made, if one is due and the technician does that service.
@@ -90,7 +95,7 @@ pub spec fn is_booked(day: Day, technician: Size, appointment: Appointment) -> B
     and visit.arrives == appointment.time
 }
 
-pub fn Salon.new(day: Day) -> Salon {
+pub fn Salon.new(day: Day, protect: Minutes? = none) -> Salon {
   claim result.has_staff_of(day)
   claim every station in result.stations { station.row.tickets.is_empty() }
   claim every visit_id: Size { result.seating(visit_id) is none }
@@ -100,7 +105,12 @@ pub fn Salon.new(day: Day) -> Salon {
     every each: Appointment { result.expects(id, each) == is_booked(day, id, each) }
   }
 
-  var stations = day.technicians.map(technician => Station { technician, row: Row() })
+  var stations = List.filled_by(day.technicians.size, id => Station {
+    technician: day.technicians[id],
+    row: Row(),
+    time_off: TimeOff(day, id, protect),
+  })
+
   for visit_id, visit in day.visits {
     invariant every id: Size {
       every each: Appointment {

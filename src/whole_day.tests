@@ -1,6 +1,6 @@
 // Plays generated days, and the Saturday, through the program and through the model.
 import random
-import ./day { Day, Usd, clock }
+import ./day { Day, Minutes, Usd, clock }
 import ./day_file
 import ./helpers { staff }
 import ./model { Job }
@@ -81,10 +81,10 @@ fn jobs_in(day: Day, salon: Salon) -> List<Job> {
   jobs
 }
 
-fn check_against_model(day: Day) {
-  played = replay.play(day)
+fn check_against_model(day: Day, protect: Minutes? = none) {
+  played = replay.play(day, protect)
   old_book = model.play(day, :old_book)
-  new_book = model.play(day, :new_book)
+  new_book = model.play(day, :new_book, protect)
   expect jobs_in(day, played.old) == old_book.jobs.sorted_by(job => job.visit)
   expect jobs_in(day, played.new) == new_book.jobs.sorted_by(job => job.visit)
 
@@ -149,6 +149,23 @@ test "any day agrees with the model, and each difference is explained" (seed: u6
 test "so does a long day, on which the counts grow and drift apart" (seed: u64) {
   set_time_limit(120s)
   check_against_model(random_day(seed, hours: 10))
+}
+
+test "the Saturday agrees with the model when time off is protected" {
+  check_against_model(day_file.parse(saturday.utf8_lossy()), each<Minutes>(0, 10, 30, 1440))
+}
+
+const leeways: List<Minutes> = [0, 4, 5, 15, 30, 60, 1440]
+
+fn leeway(choice: u8) -> Minutes { leeways[Int(choice) % leeways.size] }
+
+test "any day agrees with the model when time off is protected" (
+  seed: u64,
+  choice: u8,
+  is_long: Bool,
+) {
+  set_time_limit(120s)
+  check_against_model(random_day(seed, hours: if is_long { 10 } else { 3 }), leeway(choice))
 }
 
 test "under the new book, only a change in the chair lets a walk-in delay an appointment" (
