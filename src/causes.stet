@@ -5,7 +5,7 @@ import ./old_turns { OldPick }
 import ./row { Row, Ticket }
 import ./rules
 import ./salon { Appointment, Salon, Seating }
-import ./time_off { Stop }
+import ./time_off { Break, Stop }
 
 // Each of the ways that a technician's two counts can come apart.
 pub type Source = half_turns | requests | appointments | breaks | skills | changes | earlier_turns
@@ -19,6 +19,7 @@ pub data Counts { technician: Size, old: Int, new: Int, gaps: List<Gap> }
 pub type Cause =
   | would_be_late(technician: Size, Appointment)  // The old book's pick had no time for her.
   | would_overrun(technician: Size, Stop)         // The old book's pick stops too soon.
+  | on_break(technician: Size, Break)             // The old book's pick was on a moved break.
   | busy_in_new(Seating)                          // The old book's pick had another customer.
   | busy_in_old(Seating)                          // The new book's pick had another customer.
   | counts(old_pick: Counts, new_pick: Counts)    // Both picks could have taken her in both books.
@@ -59,6 +60,9 @@ pub fn find(
       :would_overrun(technician, stop) => old_pick?.technician == technician
         and new_salon.stations[technician].time_off.next_stop(now) == stop
         and stop.finish_by < now + visit.service.minutes
+      :on_break(technician, rest) => old_pick?.technician == technician
+        and new_salon.stations[technician].time_off.breaks.has(rest)
+        and rest.start <= now < rest.start + rest.minutes
       :busy_in_new(held) =>
         old_pick?.technician == held.technician and is_in_chair(new_salon, held, now)
       :busy_in_old(held) => new_pick == held.technician and is_in_chair(old_salon, held, now)
@@ -83,6 +87,7 @@ pub fn find(
       and new_salon.stations[technician].obstacle(visit, now) is some(obstacle) {
     return match obstacle {
       :busy(ticket) => :busy_in_new(Seating { technician, ticket })
+      :on_break(rest) => :on_break(technician, rest)
       :would_be_late(appointment) => :would_be_late(technician, appointment)
       :would_overrun(stop) => :would_overrun(technician, stop)
       :unqualified => panic("skills are the same in both salons")

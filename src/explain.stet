@@ -3,7 +3,7 @@ import ./causes { Counts, Parting, Source }
 import ./day { Day, Visit, clock }
 import ./salon { Seating }
 import ./takings { Turn }
-import ./wording { customer, dollars, signed_dollars, signed_turn_count, turn_count }
+import ./wording { customer, dollars, signed_dollars, signed_turn_count, span, turn_count }
 
 table label(source: Source) -> Str {
   :half_turns    => "half turns"
@@ -71,6 +71,11 @@ fn why(day: Day, visit: Visit, parting: Parting) -> List<Text> {
       if stop.ends_shift { "End of shift." } else { "Upcoming break." },
       "Starting at {now}, {day.name_of(technician)} would finish at {end}, and "
         + "stops at {clock(stop.time)}.",
+    ]
+    :on_break(technician, rest) => [
+      "Moved break.",
+      "At {now} {day.name_of(technician)} was on her {clock(rest.due)} break, "
+        + "moved to {span(rest.start, rest.end())}.",
     ]
     :busy_in_new(seating) => knock_on(day, now, seating, free_in: "old", busy_in: "new")
     :busy_in_old(seating) => knock_on(day, now, seating, free_in: "new", busy_in: "old")

@@ -9,6 +9,9 @@ pub data Job { visit: Int, technician: Int, start: Int, end: Int, service: Servi
 // A technician was passed over for this visit, either on a break or for a skill.
 pub data Miss { visit: Int, technician: Int, on_break: Bool }
 
+// A break that has started. `punch` is the position of its `break`.
+pub data Rest { punch: Int, technician: Int, start: Int, end: Int }
+
 // `jobs` is in the order that the customers were seated. Only the new book is given `protect`.
 pub data Model {
   day: Day,
@@ -16,13 +19,17 @@ pub data Model {
   protect: Int?,
   jobs: List<Job> = [],
   missed: List<Miss> = [],
+  rests: List<Rest> = [],
 }
 
 pub fn play(day: Day, book: Book, protect: Int? = none) -> Model {
   var model = Model { day, book, protect }
-  last_end = 24 * 60 + 200  // The tests' services are shorter than 200 minutes.
-  for now in 0..last_end {
+  for now in 0..3 * 24 * 60 {
     model.change_services(now)
+    model.start_breaks(now)
+    is_quiet = model.jobs.all(job => job.end <= now) and model.rests.all(rest => rest.end <= now)
+    if now >= 24 * 60 and is_quiet { break }
+
     for is_booked in [true, false] {
       for id, visit in day.visits {
         if visit.arrives <= now
@@ -48,6 +55,40 @@ fn Model.change_services(edit self, now: Int) {
       }
     }
   }
+}
+
+fn Model.start_breaks(edit self, now: Int) {
+  for at, punch in @day.punches {
+    if punch.time > now { continue }
+    length = @break_length(at) else continue
+    if @rests.any(rest => rest.punch == at) { continue }
+
+    technician = punch.technician
+    is_ready = not @has_customer(technician, now) and @rest_at(technician, now) is none
+    if @protect is none or is_ready {
+      @rests.push(Rest { punch: at, technician, start: now, end: now + length })
+    }
+  }
+}
+
+fn Model.break_length(self, at: Int) -> Int? {
+  punch = @day.punches[at]
+  if punch.kind is not :start_break { return none }
+  for later in @day.punches[at..] {
+    if later.technician != punch.technician { continue }
+    if later.kind is :clock_out { return none }
+    if later.kind is :end_break { return later.time - punch.time }
+  }
+
+  none
+}
+
+pub fn Model.has_customer(self, technician: Int, now: Int) -> Bool {
+  @jobs.any(job => job.technician == technician and job.start <= now < job.end)
+}
+
+pub fn Model.rest_at(self, technician: Int, now: Int) -> Rest? {
+  @rests.first_where(rest => rest.technician == technician and rest.start <= now < rest.end)
 }
 
 fn Model.is_still_to_seat(self, id: Int, now: Int) -> Bool {
@@ -77,6 +118,7 @@ fn Model.try_to_seat(edit self, id: Int, now: Int) {
       continue
     }
 
+    if @protect is not none and @rest_at(technician, now) is not none { continue }
     if @stop_in_the_way(technician, id, now) is not none { continue }
 
     if punch.kind is :start_break

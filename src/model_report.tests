@@ -43,7 +43,17 @@ pub fn Books.sheet(self) -> List<List<Text>> {
     counts.push("{technician.name} {turns(@old.halves(id))} {turns(@new.halves(id))}")
   }
 
-  [customers, counts]
+  if @new.protect is none { return [customers, counts] }
+
+  var breaks: List<Text> = ["Breaks Old book New book"]
+  for at, punch in @day.punches {
+    cells = (@old.rests + @new.rests)
+      .filter(rest => rest.punch == at)
+      .map(rest => "{time(rest.start)}-{time(rest.end)}")
+    if not cells.is_empty() { breaks.push("{@name(punch.technician)} {cells.join(" ")}") }
+  }
+
+  [customers, counts, breaks]
 }
 
 fn Books.takings(self) -> List<Text> {
@@ -135,6 +145,14 @@ fn Books.why(self, id: Int) -> List<Text> {
 
   if old_pick is some(technician) {
     if in_chair(then.new, technician, now) is some(job) { return @knock_on(job, now, "old", "new") }
+
+    if then.new.rest_at(technician, now) is some(rest) {
+      return [
+        "Why: Moved break.",
+        "At {time(now)} {@name(technician)} was on her {time(@day.punches[rest.punch].time)} break, "
+          + "moved to {time(rest.start)}-{time(rest.end)}.",
+      ]
+    }
 
     end = now + @day.visits[id].service.minutes
     if then.new.appointment_before(technician, end, now) is some(next) {

@@ -72,16 +72,19 @@ pub fn play(day: Day, protect: Minutes? = none) -> Replay {
 
     desk.replay.change_services(day, now)
     desk.record_punches(day, now)
+    desk.replay.new.move_breaks(now)
     desk.greet_arrivals(day, now)
     desk.serve_waiting(day, now)
   }
 
-  // Nobody is seated after midnight, but someone in a chair can still change her mind.
+  // Nobody is seated after midnight, but someone in a chair can still change her mind, or hold up a
+  // break.
   for now in minutes_per_day..2 * minutes_per_day {
     invariant desk.replay.is_sound(day, now) and desk.replay.has_no_ticket_after(now - 1)
     invariant desk.replay.has_true_tickets(day, now - 1)
 
     desk.replay.change_services(day, now)
+    desk.replay.new.move_breaks(now)
   }
 
   desk.replay.old_tallies = old_turns.tallies(desk.book, day)

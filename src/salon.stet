@@ -1,7 +1,7 @@
 // The salon floor as one book runs it, and the new book's rule for whose turn it is.
 import ./day { Day, Minute, Minutes, Technician, Visit }
 import ./row { Row, Ticket }
-import ./time_off { Stop, TimeOff }
+import ./time_off { Break, Stop, TimeOff }
 
 pub data Appointment { visit: Size, time: Minute }
 
@@ -18,7 +18,12 @@ pub type Station {
   }
 
 // Why a technician who is on the floor can't take a customer.
-pub type Obstacle = unqualified | busy(Ticket) | would_be_late(Appointment) | would_overrun(Stop)
+pub type Obstacle =
+  | unqualified
+  | busy(Ticket)
+  | on_break(Break)
+  | would_be_late(Appointment)
+  | would_overrun(Stop)
 
 pub fn Station.obstacle(self, visit: Visit, now: Minute) -> Obstacle? {
   // An explanation passes this on, so it names the customer who is really in her chair, or else her
@@ -32,6 +37,7 @@ pub fn Station.obstacle(self, visit: Visit, now: Minute) -> Obstacle? {
 
   if not @technician.does(visit.service) { return :unqualified }
   if @row.in_chair(now) is some(ticket) { return :busy(ticket) }
+  if @time_off.break_at(now) is some(rest) { return :on_break(rest) }
 
   // An appointment is kept even if it will run into the next one, or into her time off.
   if visit.kind is :appointment(_) { return none }
@@ -75,7 +81,12 @@ data Place { technician: Size, position: Size }
 
 pub data Seating { technician: Size, ticket: Ticket }
 
-pub type Salon { pub readonly stations: List<Station>, places: Map<Size, Place> = Map() }
+// `protect` is none in a book that doesn't honor time off.
+pub type Salon {
+  pub readonly stations: List<Station>,
+  pub readonly protect: Minutes?,
+  places: Map<Size, Place> = Map(),
+}
   // A customer who has been seated has just one ticket, and her place leads to it. So she's counted
   // once and pays once, and both are with the same technician.
   claim every visit_id, place in @places {
@@ -124,7 +135,7 @@ pub fn Salon.new(day: Day, protect: Minutes? = none) -> Salon {
     }
   }
 
-  Salon { stations }
+  Salon { stations, protect }
 }
 
 pub spec fn Salon.has_staff_of(self, day: Day) -> Bool {
@@ -293,6 +304,13 @@ pub fn Salon.change_services(edit self, visits: [Visit], now: Int) {
     invariant every rest in id..@stations.size { @stations[rest] == (old @stations)[rest] }
 
     station.change_service(visits, now)
+  }
+}
+
+// Call this in each minute, after the changes in the chair and before anyone is seated.
+pub fn Salon.move_breaks(edit self, now: Int) {
+  for edit station in @stations {
+    station.time_off.move_breaks(has_customer: station.row.in_chair(now) is not none, now)
   }
 }
 

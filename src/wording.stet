@@ -1,5 +1,5 @@
-// How amounts, counts and customers are written.
-import ./day { Day, Usd }
+// How amounts, counts, times and customers are written.
+import ./day { Day, Usd, clock }
 
 pub fn dollars(amount: Usd) -> Text {
   "{if amount < 0 { "-" } else { "" }}${amount.abs().text().with_commas()}"
@@ -17,6 +17,8 @@ pub fn turn_count(halves: Size) -> Text {
 pub fn signed_turn_count(halves: Int) -> Text {
   "{if halves < 0 { "-" } else { "+" }}{turn_count(halves.abs())}"
 }
+
+pub fn span(start: Int, end: Int) -> Text { "{clock(start)}-{clock(end)}" }
 
 // Two customers may have the same name, so each is numbered in order of arrival.
 pub fn customer(day: Day, visit_id: Size) -> Text {
