@@ -19,10 +19,12 @@ pub data Counts { technician: Size, old: Int, new: Int, gaps: List<Gap> }
 pub type Cause =
   | would_be_late(technician: Size, Appointment)  // The old book's pick had no time for her.
   | would_overrun(technician: Size, Stop)         // The old book's pick stops too soon.
-  | on_break(technician: Size, Break)             // The old book's pick was on a moved break.
-  | busy_in_new(Seating)                          // The old book's pick had another customer.
-  | busy_in_old(Seating)                          // The new book's pick had another customer.
-  | counts(old_pick: Counts, new_pick: Counts)    // Both picks could have taken her in both books.
+  // The old book's pick would have had her break moved into an appointment.
+  | would_be_back_late(technician: Size, back: Int, Appointment)
+  | on_break(technician: Size, Break)           // The old book's pick was on a moved break.
+  | busy_in_new(Seating)                        // The old book's pick had another customer.
+  | busy_in_old(Seating)                        // The new book's pick had another customer.
+  | counts(old_pick: Counts, new_pick: Counts)  // Both picks could have taken her in both books.
 
 pub data Parting { time: Minute, cause: Cause }
 
@@ -60,6 +62,13 @@ pub fn find(
       :would_overrun(technician, stop) => old_pick?.technician == technician
         and new_salon.stations[technician].time_off.next_stop(now) == stop
         and stop.finish_by < now + visit.service.minutes
+      :would_be_back_late(technician, back, next) => old_pick?.technician == technician
+        and new_salon.stations[technician].time_off.next_stop(now) is some(stop)
+        and stop.time < now + visit.service.minutes
+        and stop.break_minutes is some(minutes)
+        and back == now + visit.service.minutes + minutes
+        and new_salon.stations[technician].appointments.first() == next
+        and next.time < back
       :on_break(technician, rest) => old_pick?.technician == technician
         and new_salon.stations[technician].time_off.breaks.has(rest)
         and rest.start <= now < rest.start + rest.minutes
@@ -90,6 +99,7 @@ pub fn find(
       :on_break(rest) => :on_break(technician, rest)
       :would_be_late(appointment) => :would_be_late(technician, appointment)
       :would_overrun(stop) => :would_overrun(technician, stop)
+      :would_be_back_late(back, next) => :would_be_back_late(technician, back, next)
       :unqualified => panic("skills are the same in both salons")
     }
   }

@@ -72,6 +72,11 @@ fn why(day: Day, visit: Visit, parting: Parting) -> List<Text> {
       "Starting at {now}, {day.name_of(technician)} would finish at {end}, and "
         + "stops at {clock(stop.time)}.",
     ]
+    :would_be_back_late(technician, back, appointment) => [
+      "Break before an appointment.",
+      "Starting at {now}, {day.name_of(technician)} would be back at {clock(back)}, and "
+        + "{customer(day, appointment.visit)} is booked for {clock(appointment.time)}.",
+    ]
     :on_break(technician, rest) => [
       "Moved break.",
       "At {now} {day.name_of(technician)} was on her {clock(rest.due)} break, "

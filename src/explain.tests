@@ -1,10 +1,11 @@
+import ./day { Minutes }
 import ./helpers { opening_with }
 import ./replay
 import ./takings
 
-fn explained(visit_id: Size, events: [Str]) -> Text {
+fn explained(visit_id: Size, events: [Str], protect: Minutes? = none) -> Text {
   day = opening_with(events)
-  differing = takings.turns(day, replay.play(day))[visit_id]
+  differing = takings.turns(day, replay.play(day, protect))[visit_id]
   turn(day, differing, differing.parting else panic("the books agree"))
 }
 
@@ -116,4 +117,23 @@ test "a change is mentioned even if the price stays, and so is each one that's r
   ])
   expect text.contains("Old book: Kim at 10:00, changed to Dip, $40.00 (doesn't do Acrylic)\n")
   expect text.contains("New book: Linh at 10:00, changed to Acrylic, $60.00 (doesn't do Dip)\n")
+}
+
+test "of the reasons why the old book's pick couldn't be used, the first is given" {
+  // Each event stands in Linh's way, and so do all of those after it.
+  obstacles = [
+    ("Moved break.", "10:20 break Linh\n10:55 back Linh"),
+    ("Upcoming appointment.", "11:40 appointment Yan: Polish, with Linh"),
+    ("End of shift.", "11:10 out Linh\n11:10 in Linh"),
+    ("Upcoming break.", "11:20 break Linh\n11:35 back Linh"),
+    ("Break before an appointment.", "11:40 break Linh\n11:50 back Linh"),
+  ]
+  first = each(0..obstacles.size)
+  events = [
+    "10:00 appointment Xia: Gel, with Linh",
+    "11:00 walk-in Ana: Gel, asks for Linh",
+    "11:50 appointment Zoe: Gel, with Linh",
+    obstacles[first..].map(((_, event)) => event).join("\n"),
+  ]
+  expect explained(1, events, protect: 5).contains("Why:      {obstacles[first].0}\n")
 }

@@ -120,6 +120,10 @@ fn Model.try_to_seat(edit self, id: Int, now: Int) {
 
     if @protect is not none and @rest_at(technician, now) is not none { continue }
     if @stop_in_the_way(technician, id, now) is not none { continue }
+    if @back_from_moved_break(technician, id, now) is some(back)
+        and @appointment_before(technician, back, now) is not none {
+      continue
+    }
 
     if punch.kind is :start_break
         or not @day.technicians[technician].skills.has(visit.service.name) {
@@ -169,6 +173,15 @@ pub fn Model.stop_in_the_way(self, technician: Int, id: Int, now: Int) -> Punch?
   if visit.kind is :appointment(_) { return none }
   punch = @day.punches[try @stop(technician, now)]
   if now + visit.service.minutes - punch.time > allowed { punch } else { none }
+}
+
+// Returns when her break would end, if it's her stop and this walk-in or request would move it.
+pub fn Model.back_from_moved_break(self, technician: Int, id: Int, now: Int) -> Int? {
+  visit = @day.visits[id]
+  if @protect is none or visit.kind is :appointment(_) { return none }
+  at = try @stop(technician, now)
+  start = max(@day.punches[at].time, now + visit.service.minutes)
+  if start == @day.punches[at].time { none } else { start + try @break_length(at) }
 }
 
 pub fn Model.halves(self, technician: Int) -> Int {

@@ -170,6 +170,15 @@ fn Books.why(self, id: Int) -> List<Text> {
           + "and stops at {time(punch.time)}.",
       ]
     }
+
+    if then.new.back_from_moved_break(technician, id, now) is some(back)
+        and then.new.appointment_before(technician, back, now) is some(next) {
+      return [
+        "Why: Break before an appointment.",
+        "Starting at {time(now)}, {@name(technician)} would be back at {time(back)}, "
+          + "and {@customer(next)} is booked for {time(@day.visits[next].arrives)}.",
+      ]
+    }
   }
 
   winner = new_pick else panic("the new book could have used the old book's pick")

@@ -24,6 +24,7 @@ pub type Obstacle =
   | on_break(Break)
   | would_be_late(Appointment)
   | would_overrun(Stop)
+  | would_be_back_late(back: Int, Appointment)
 
 pub fn Station.obstacle(self, visit: Visit, now: Minute) -> Obstacle? {
   // An explanation passes this on, so it names the customer who is really in her chair, or else her
@@ -45,7 +46,13 @@ pub fn Station.obstacle(self, visit: Visit, now: Minute) -> Obstacle? {
   if @appointments.first() is some(next) and next.time < end { return :would_be_late(next) }
 
   stop = try @time_off.next_stop(now)
-  if end > stop.finish_by { :would_overrun(stop) } else { none }
+  if end > stop.finish_by { return :would_overrun(stop) }
+
+  // Only a break that this customer would move has to end by her next appointment.
+  if end <= stop.time { return none }
+  back = end + try stop.break_minutes
+  next = try @appointments.first()
+  if next.time < back { :would_be_back_late(back, next) } else { none }
 }
 
 // A ticket once this minute's change is made, if one is due and the technician does that service.

@@ -2,7 +2,8 @@
 import ./day { Day, Minute, Minutes }
 
 // A `break` or an `out`. A walk-in or a request that she takes before it has to end by `finish_by`.
-pub data Stop { time: Minute, finish_by: Int, ends_shift: Bool }
+// It only has `break_minutes` if it's a break that ends with `back`.
+pub data Stop { time: Minute, finish_by: Int, ends_shift: Bool, break_minutes: Minutes? }
 
 // A break that ends with `back`. `punch` is the position of its `break`, which came at `due`.
 pub data Break { punch: Size, due: Minute, start: Int, minutes: Minutes }
@@ -21,13 +22,15 @@ pub fn TimeOff.new(day: Day, technician: Size, protect: Minutes?) -> TimeOff {
   leeway = protect else return time_off
   for at, punch in day.punches {
     if punch.technician != technician or punch.kind.starts_work { continue }
+    break_minutes = break_length(day, at)
     time_off.stops.push(Stop {
       time: punch.time,
       finish_by: punch.time + leeway,
       ends_shift: punch.kind is :clock_out,
+      break_minutes,
     })
 
-    if break_length(day, at) is some(minutes) {
+    if break_minutes is some(minutes) {
       time_off.breaks.push(Break { punch: at, due: punch.time, start: punch.time, minutes })
     }
   }

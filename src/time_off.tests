@@ -112,3 +112,21 @@ test "looking ahead to a punch that makes no sense still refuses it by its line"
   punches = each("break Linh\n12:10 break Linh\n12:20 back Linh", "out Linh\n12:10 back Linh")
   expect protected(30, ["11:30 walk-in Ana: Gel", "12:00 {punches}"]) fails BadLine { line: 10, .. }
 }
+
+test "a break that a walk-in would move has to end by her next appointment, to the minute" {
+  (booked, chosen) = each(("12:39", "Mai"), ("12:40", "Linh"))
+  expect protected(15, [
+    lunch,
+    "11:25 walk-in Ana: Gel",
+    "{booked} appointment Zoe: Gel, with Linh",
+  ]) == ["{chosen} 11:25", "Linh {booked}"]
+}
+
+test "a break that a walk-in wouldn't move may run into an appointment" {
+  (arrives, chosen) = each(("11:15", "Linh"), ("11:16", "Mai"))
+  expect protected(15, [
+    lunch,
+    "{arrives} walk-in Ana: Gel",
+    "12:20 appointment Zoe: Gel, with Linh",
+  ]) == ["{chosen} {arrives}", "Linh 12:30"]
+}
