@@ -4,6 +4,7 @@ import io
 import system
 import ./day { Minutes }
 import ./day_file { BadLine }
+import ./lost_time
 import ./old_book { WrongAnswer }
 import ./replay
 import ./report
@@ -26,7 +27,7 @@ fn output_for(text: Str, options: Options) -> Text {
   day = day_file.parse(text)
   played = replay.play(day, options.protect)
   if options.sheet { return sheet.both_books(day, played) }
-  report.comparison(day, takings.turns(day, played))
+  report.comparison(day, takings.turns(day, played), lost_time.of_salon(day, played))
 }
 
 fn run(options: Options) {

@@ -20,6 +20,11 @@ pub fn Books.comparison(self) -> List<List<Text>> {
     + "{customers - moved.size - retimed.size} the same in both books, "
     + "{moved.size} in different hands, {retimed.size} only at a different time."
   var paragraphs: List<List<Text>> = [[summary], ["TAKINGS"], @takings(), ["WAITING"], @waiting()]
+  if @new.protect is not none {
+    paragraphs.push(["TIME OFF"])
+    paragraphs.push(@time_off())
+  }
+
   if not moved.is_empty() { paragraphs.push(["IN DIFFERENT HANDS"]) }
   for id in moved { paragraphs.push(@explanation(id)) }
   if not retimed.is_empty() { paragraphs.push(["SAME TECHNICIAN, DIFFERENT TIME"]) }
@@ -86,6 +91,35 @@ fn late_starts(book: Model) -> Int {
     visit = book.day.visits[job.visit]
     visit.kind is :appointment(_) and job.start != visit.arrives
   })
+}
+
+fn Books.time_off(self) -> List<Text> {
+  (old_lost, old_late) = lost_and_late(@old)
+  (new_lost, new_late) = lost_and_late(@new)
+  [
+    "Old book New book",
+    "Break minutes lost {old_lost} {new_lost}",
+    "Minutes kept late {old_late} {new_late}",
+  ]
+}
+
+fn lost_and_late(book: Model) -> (Int, Int) {
+  var lost = 0, late = 0
+  for id in 0..book.day.technicians.size {
+    hers = book.day.punches.filter(punch => punch.technician == id)
+    var is_out = true
+    for now in 0..3 * 24 * 60 {
+      for punch in hers {
+        if punch.time == now { is_out = punch.kind is :clock_out }
+      }
+
+      is_busy = book.has_customer(id, now)
+      if book.rest_at(id, now) is not none and (is_busy or is_out) { lost += 1 }
+      if is_busy and is_out { late += 1 }
+    }
+  }
+
+  (lost, late)
 }
 
 fn Books.explanation(self, id: Int) -> List<Text> {

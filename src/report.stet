@@ -2,11 +2,12 @@
 import unicode
 import ./day { Day }
 import ./explain
+import ./lost_time { LostTime }
 import ./salon { Seating }
 import ./takings { Takings, Turn }
 import ./wording { dollars, signed_dollars }
 
-pub fn comparison(day: Day, turns: [Turn]) -> Text {
+pub fn comparison(day: Day, turns: [Turn], lost_time: LostTime? = none) -> Text {
   // No turn that differs is counted as the same, or lacks the cause that its explanation needs.
   proved require every turn in turns { turn.old == turn.new or turn.parting is not none }
 
@@ -20,6 +21,7 @@ pub fn comparison(day: Day, turns: [Turn]) -> Text {
     + "{retimed.size.with_commas()} only at a different time.\n"
   text.add("\nTAKINGS\n\n{takings_table(day, turns)}")
   text.add("\nWAITING\n\n{waiting_table(day, turns)}")
+  if lost_time is some(lost) { text.add("\nTIME OFF\n\n{time_off_table(lost)}") }
   text.add(explanations(day, "IN DIFFERENT HANDS", moved))
   text.add(explanations(day, "SAME TECHNICIAN, DIFFERENT TIME", retimed))
   text
@@ -81,4 +83,15 @@ fn waits(day: Day, seatings: [Seating?]) -> Waits {
 fn is_late(day: Day, seating: Seating) -> Bool {
   visit = day.visits[seating.ticket.visit]
   visit.kind is :appointment(_) and seating.ticket.start > visit.arrives
+}
+
+fn time_off_table(lost: LostTime) -> Text {
+  unicode.format_table(
+    [
+      ["", "Old book", "New book"],
+      ["Break minutes lost", "{lost.old.break_minutes}", "{lost.new.break_minutes}"],
+      ["Minutes kept late", "{lost.old.late_minutes}", "{lost.new.late_minutes}"],
+    ],
+    [:left, :right, :right],
+  )
 }

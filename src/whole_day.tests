@@ -3,6 +3,7 @@ import random
 import ./day { Day, Minutes, Usd, clock }
 import ./day_file
 import ./helpers { staff }
+import ./lost_time
 import ./model { Job }
 import ./model_report { Books }
 import ./replay
@@ -89,7 +90,7 @@ fn check_against_model(day: Day, protect: Minutes? = none) {
   expect jobs_in(day, played.new) == new_book.jobs.sorted_by(job => job.visit)
 
   turns = takings.turns(day, played)
-  text = report.comparison(day, turns)
+  text = report.comparison(day, turns, lost_time.of_salon(day, played))
   books = Books { day, old: old_book, new: new_book }
   expect_same_paragraphs(text, books.comparison())
   expect_same_paragraphs(sheet.both_books(day, played), books.sheet())
