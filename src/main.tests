@@ -143,3 +143,276 @@ test "a wrong answer from Python exits with 4, and prints no report" with scenar
     }
   })
 }
+
+const opening = """
+  service Polish: 15 min, $12, half turn
+  service Pedicure: 45 min, $38, full turn
+  service Acrylic: 80 min, $65, full turn
+  technician Mai: Polish, Pedicure, Acrylic
+  technician Linh: Polish, Pedicure
+  09:50 in Mai
+  09:55 in Linh
+
+  """
+
+const pedicure_before_lunch = """
+  12:00 break Mai
+  12:30 back Mai
+  11:25 walk-in Ana: Pedicure
+  12:30 walk-in Bea: Polish, asks for Mai, waits 10 min
+  """
+
+const several_breaks = """
+  12:00 break Mai
+  12:30 back Mai
+  12:15 break Linh
+  12:25 back Linh
+  12:50 break Mai
+  13:05 back Mai
+  13:40 out Mai
+  13:30 break Linh
+  13:50 out Linh
+  11:45 appointment Ana: Acrylic, with Mai
+  13:20 walk-in Bea: Polish, waits 10 min
+  """
+
+fn expect_printed(options: Str, events: Str, stdout: Str) {
+  with_tool(() => {
+    write_file("day", opening + events)
+    expect run_command("{options} day") == CommandResult { stdout }
+  })
+}
+
+test "a walk-in who would overrun a break by too much goes to someone else" with scenarios {
+  expect_printed("--protect 9", pedicure_before_lunch, """
+    2 customers: 1 the same in both books, 1 in different hands, 0 only at a different time.
+
+    TAKINGS
+
+               Old book  New book   Change
+    Mai          $50.00    $12.00  -$38.00
+    Linh          $0.00    $38.00  +$38.00
+    The salon    $50.00    $50.00    $0.00
+
+    WAITING
+
+                               Old book  New book
+    Customers not served              0         0
+    Appointments started late         0         0
+
+    TIME OFF
+
+                        Old book  New book
+    Break minutes lost        10         0
+    Minutes kept late          0         0
+
+    IN DIFFERENT HANDS
+
+    #1 Ana, 11:25 walk-in, Pedicure
+      Old book: Mai at 11:25, $38.00
+      New book: Linh at 11:25, $38.00
+      Why:      Upcoming break.
+                Starting at 11:25, Mai would finish at 12:10, and stops at 12:00.
+      Takings:  Mai -$38.00, Linh +$38.00
+
+    """)
+}
+
+test "the sheet shows a moved break, and the request that waited for it" with scenarios {
+  expect_printed("--protect 10 --sheet", pedicure_before_lunch, """
+    Customer  Came   For       Old book         New book
+    #1 Ana    11:25  Pedicure  11:25-12:10 Mai  11:25-12:10 Mai
+    #2 Bea    12:30  Polish    12:30-12:45 Mai  12:40-12:55 Mai
+
+    Turns  Old book  New book
+    Mai    1         1½
+    Linh   0         0
+
+    Breaks  Old book     New book
+    Mai     12:00-12:30  12:10-12:40
+
+    """)
+}
+
+test "the end of a shift loses a request, which has a knock-on" with scenarios {
+  events = """
+    18:00 out Mai
+    19:00 out Linh
+    17:30 walk-in Ana: Pedicure, asks for Mai, waits 5 min
+    17:45 walk-in Bea: Polish
+    """
+  expect_printed("--protect 0", events, """
+    2 customers: 0 the same in both books, 2 in different hands, 0 only at a different time.
+
+    TAKINGS
+
+               Old book  New book   Change
+    Mai          $38.00    $12.00  -$26.00
+    Linh         $12.00     $0.00  -$12.00
+    The salon    $50.00    $12.00  -$38.00
+
+    WAITING
+
+                               Old book  New book
+    Customers not served              0         1
+    Appointments started late         0         0
+
+    TIME OFF
+
+                        Old book  New book
+    Break minutes lost         0         0
+    Minutes kept late         15         0
+
+    IN DIFFERENT HANDS
+
+    #1 Ana, 17:30 walk-in asking for Mai, Pedicure
+      Old book: Mai at 17:30, $38.00
+      New book: left unserved at 17:35
+      Why:      End of shift.
+                Starting at 17:30, Mai would finish at 18:15, and stops at 18:00.
+      Takings:  Mai -$38.00, the salon -$38.00
+
+    #2 Bea, 17:45 walk-in, Polish
+      Old book: Linh at 17:45, $12.00
+      New book: Mai at 17:45, $12.00
+      Why:      Knock-on from #1 Ana.
+                At 17:45 Mai was free in the new book, but had that customer in the old.
+      Takings:  Linh -$12.00, Mai +$12.00
+
+    """)
+}
+
+test "a change in the chair moves a break, which makes an appointment late" with scenarios {
+  events = """
+    12:00 break Mai
+    12:30 back Mai
+    11:40 walk-in Ana: Polish, changes to Acrylic after 5 min
+    13:15 appointment Bea: Pedicure, with Mai, waits 30 min
+    """
+  expect_printed("--protect 0", events, """
+    2 customers: 1 the same in both books, 0 in different hands, 1 only at a different time.
+
+    TAKINGS
+
+               Old book  New book  Change
+    Mai         $103.00   $103.00   $0.00
+    Linh          $0.00     $0.00   $0.00
+    The salon   $103.00   $103.00   $0.00
+
+    WAITING
+
+                               Old book  New book
+    Customers not served              0         0
+    Appointments started late         0         1
+
+    TIME OFF
+
+                        Old book  New book
+    Break minutes lost        30         0
+    Minutes kept late          0         0
+
+    SAME TECHNICIAN, DIFFERENT TIME
+
+    #2 Bea, 13:15 appointment with Mai, Pedicure
+      Old book: Mai at 13:15, $38.00
+      New book: Mai at 13:30, $38.00
+      Why:      Moved break.
+                At 13:15 Mai was on her 12:00 break, moved to 13:00-13:30.
+      Takings:  no change
+
+    """)
+}
+
+test "a break isn't moved into an appointment for a walk-in" with scenarios {
+  events = """
+    12:00 break Mai
+    12:30 back Mai
+    11:25 walk-in Ana: Pedicure
+    12:35 appointment Bea: Polish, with Mai
+    """
+  expect_printed("--protect 15", events, """
+    2 customers: 1 the same in both books, 1 in different hands, 0 only at a different time.
+
+    TAKINGS
+
+               Old book  New book   Change
+    Mai          $50.00    $12.00  -$38.00
+    Linh          $0.00    $38.00  +$38.00
+    The salon    $50.00    $50.00    $0.00
+
+    WAITING
+
+                               Old book  New book
+    Customers not served              0         0
+    Appointments started late         0         0
+
+    TIME OFF
+
+                        Old book  New book
+    Break minutes lost        10         0
+    Minutes kept late          0         0
+
+    IN DIFFERENT HANDS
+
+    #1 Ana, 11:25 walk-in, Pedicure
+      Old book: Mai at 11:25, $38.00
+      New book: Linh at 11:25, $38.00
+      Why:      Break before an appointment.
+                Starting at 11:25, Mai would be back at 12:40, and #2 Bea is booked for 12:35.
+      Takings:  Mai -$38.00, Linh +$38.00
+
+    """)
+}
+
+test "the sheet lists breaks in the order of their punches" with scenarios {
+  expect_printed("--sheet --protect 0", several_breaks, """
+    Customer  Came   For      Old book         New book
+    #1 Ana    11:45  Acrylic  11:45-13:05 Mai  11:45-13:05 Mai
+    #2 Bea    13:20  Polish   13:20-13:35 Mai  not served
+
+    Turns  Old book  New book
+    Mai    0         1
+    Linh   0         0
+
+    Breaks  Old book     New book
+    Mai     12:00-12:30  13:05-13:35
+    Linh    12:15-12:25  12:15-12:25
+    Mai     12:50-13:05  13:35-13:50
+
+    """)
+}
+
+test "a break that's moved past clocking out loses those minutes" with scenarios {
+  expect_printed("--protect 0", several_breaks, """
+    2 customers: 1 the same in both books, 1 in different hands, 0 only at a different time.
+
+    TAKINGS
+
+               Old book  New book   Change
+    Mai          $77.00    $65.00  -$12.00
+    Linh          $0.00     $0.00    $0.00
+    The salon    $77.00    $65.00  -$12.00
+
+    WAITING
+
+                               Old book  New book
+    Customers not served              0         1
+    Appointments started late         0         0
+
+    TIME OFF
+
+                        Old book  New book
+    Break minutes lost        45        10
+    Minutes kept late          0         0
+
+    IN DIFFERENT HANDS
+
+    #2 Bea, 13:20 walk-in, Polish
+      Old book: Mai at 13:20, $12.00
+      New book: left unserved at 13:30
+      Why:      Moved break.
+                At 13:20 Mai was on her 12:00 break, moved to 13:05-13:35.
+      Takings:  Mai -$12.00, the salon -$12.00
+
+    """)
+}
