@@ -1,6 +1,6 @@
 // Plays a day a minute at a time, in two salons side by side. They have the same customers and the
 // same attendance, but the old book runs one and the new book the other.
-part replay_proofs
+part break_proofs, replay_proofs
 
 import ./attendance
 import ./causes { Parting }
@@ -8,7 +8,7 @@ import ./day { Day, Minute, Minutes, Visit, minutes_per_day }
 import ./old_book { Tally, TurnBook }
 import ./old_turns
 import ./rules
-import ./salon { Appointment, Salon, is_booked }
+import ./salon { Appointment, Salon, Station, is_booked }
 
 // `partings` has each visit that the books didn't give to the same technician at the same time.
 // `old_tallies` has the old book's rows at the end of the day.
@@ -56,6 +56,16 @@ pub fn play(day: Day, protect: Minutes? = none) -> Replay {
       and rules.has_true_tickets(day, result.new, 23 * 60 + 59 + 24 * 60)
   }
 
+  // With `protect`, the new book gives each break whole, with no customer, and as soon as it can. A
+  // walk-in neither runs too far past a stop, nor moves a break there into an appointment.
+  claim if succeeds {
+    result.new.protect == protect and rules.lists_every_break(day, result.new)
+  }
+
+  claim if succeeds { rules.keeps_breaks_clear(result.new) }
+  claim if succeeds { rules.starts_breaks_promptly(result.new) }
+  claim if succeeds { rules.leaves_time_for_stops(day, result.new) }
+
   // Every turn that differs has a cause.
   claim if succeeds { rules.has_every_parting(result) }
 
@@ -67,12 +77,14 @@ pub fn play(day: Day, protect: Minutes? = none) -> Replay {
   for now in 0..minutes_per_day {
     invariant desk.replay.is_sound(day, now) and desk.replay.has_no_ticket_after(now - 1)
     invariant desk.replay.has_true_tickets(day, now - 1)
+    invariant desk.replay.new.protect == protect
+      and all_have_settled_breaks(desk.replay.new, now - 1)
     invariant desk.has_floor_at(day, now - 1)
     invariant desk.has_greeted(day, now - 1) and desk.has_line_at(day, now)
 
     desk.replay.change_services(day, now)
     desk.record_punches(day, now)
-    desk.replay.new.move_breaks(now)
+    desk.replay.move_breaks(day, now)
     desk.greet_arrivals(day, now)
     desk.serve_waiting(day, now)
   }
@@ -82,9 +94,11 @@ pub fn play(day: Day, protect: Minutes? = none) -> Replay {
   for now in minutes_per_day..2 * minutes_per_day {
     invariant desk.replay.is_sound(day, now) and desk.replay.has_no_ticket_after(now - 1)
     invariant desk.replay.has_true_tickets(day, now - 1)
+    invariant desk.replay.new.protect == protect
+      and all_have_settled_breaks(desk.replay.new, now - 1)
 
     desk.replay.change_services(day, now)
-    desk.replay.new.move_breaks(now)
+    desk.replay.move_breaks(day, now)
   }
 
   desk.replay.old_tallies = old_turns.tallies(desk.book, day)
@@ -93,7 +107,8 @@ pub fn play(day: Day, protect: Minutes? = none) -> Replay {
 
 fn Replay.change_services(edit self, day: Day, now: Int) {
   proved require @is_sound(day, now) and @has_no_ticket_after(now - 1)
-  proved require @has_true_tickets(day, now - 1)
+  proved require @has_true_tickets(day, now - 1) and all_have_settled_breaks(@new, now - 1)
+  claim all_have_settled_breaks(@new, now - 1)
   claim @is_sound(day, now) and @has_no_ticket_after(now - 1) and @has_true_tickets(day, now)
   claim every id: Size { @new.has_seated(id) == (old @new).has_seated(id) }
 
@@ -105,6 +120,21 @@ fn Replay.change_services(edit self, day: Day, now: Int) {
 
   @old.change_services(day.visits, now)
   @new.change_services(day.visits, now)
+  proof changes_keep_breaks(day, @new, old @new, now)
+  proof the_past_stands(day, @new, old @new, now - 1)
+}
+
+fn Replay.move_breaks(edit self, day: Day, now: Int) {
+  proved require @is_sound(day, now) and @has_no_ticket_after(now - 1)
+  proved require @has_true_tickets(day, now) and all_have_settled_breaks(@new, now - 1)
+  claim @is_sound(day, now) and @has_no_ticket_after(now - 1) and @has_true_tickets(day, now)
+  claim all_have_settled_breaks(@new, now)
+
+  @new.move_breaks(now)
+  prove every id in 0..@new.stations.size { has_settled_breaks(@new.stations[id], now) } by {
+    moving_settles_breaks(@new.stations[id], (old @new).stations[id], now)
+  }
+
   proof the_past_stands(day, @new, old @new, now - 1)
 }
 
@@ -144,7 +174,7 @@ fn Desk.greet_arrivals(edit self, day: Day, now: Minute) {
 fn Desk.serve_waiting(edit self, day: Day, now: Minute) {
   proved require @replay.is_sound(day, now) and @replay.has_no_ticket_after(now - 1)
   proved require @has_floor_at(day, now) and @has_greeted(day, now) and @has_line_at(day, now)
-  proved require @replay.has_true_tickets(day, now)
+  proved require @replay.has_true_tickets(day, now) and all_have_settled_breaks(@replay.new, now)
   claim if succeeds {
     @replay.is_sound(day, now + 1)
       and @replay.has_no_ticket_after(now)
@@ -152,11 +182,12 @@ fn Desk.serve_waiting(edit self, day: Day, now: Minute) {
   }
 
   claim if succeeds { @has_line_at(day, now + 1) }
+  claim if succeeds { all_have_settled_breaks(@replay.new, now) }
 
   line = replace(edit @waiting, [])
   for at, visit_id in line {
     invariant @replay.is_sound(day, now) and @replay.has_no_ticket_after(now)
-    invariant @replay.has_true_tickets(day, now)
+    invariant @replay.has_true_tickets(day, now) and all_have_settled_breaks(@replay.new, now)
     invariant @has_no_stray_in_line(day, now + 1) and is_in_order(day, @waiting)
     invariant every id in @waiting { line[..at].has(id) }
     invariant every next in at..line.size {
@@ -191,6 +222,7 @@ fn Desk.offer(edit self, day: Day, visit_id: Size, now: Minute) {
   proved require @has_floor_at(day, now) and @replay.has_true_tickets(day, now)
   proved require day.visits.get(visit_id) is some(visit) and rules.is_present(visit, now)
   proved require has_seated_only_those_ahead(day, @replay.new, visit_id, now)
+  proved require all_have_settled_breaks(@replay.new, now)
   claim every id: Size {
     id == visit_id or @replay.new.seating(id) == (old @replay.new).seating(id)
   }
@@ -200,6 +232,7 @@ fn Desk.offer(edit self, day: Day, visit_id: Size, now: Minute) {
   }
 
   claim if succeeds { @replay.has_true_tickets(day, now) }
+  claim if succeeds { all_have_settled_breaks(@replay.new, now) }
   claim if succeeds { continues(day, @replay.new, old @replay.new, now) }
   claim if succeeds { not rules.waits_needlessly(day, @replay.new, visit_id, now) }
   claim every id: Size {
@@ -227,7 +260,11 @@ fn Desk.offer(edit self, day: Day, visit_id: Size, now: Minute) {
   }
 
   if old_pick is some(pick) { @replay.old.seat(visit_id, visit, pick.technician, now) }
-  if new_pick is some(technician) { @replay.new.seat(visit_id, visit, technician, now) }
+  if new_pick is some(technician) {
+    proof is_owed_no_break(@replay.new.stations[technician], now)
+    @replay.new.seat(visit_id, visit, technician, now)
+  }
+
   proof the_past_stands(day, @replay.new, old @replay.new, now)
 }
 

@@ -5,10 +5,12 @@ part of replay
 spec fn Replay.is_sound(self, day: Day, now: Int) -> Bool {
   @old.has_staff_of(day)
     and @new.has_staff_of(day)
+    and @new.has_time_off_of(day)
     and rules.only_seats_suitably(day, @old)
     and rules.only_seats_suitably(day, @new)
     and rules.nobody_waits_needlessly(day, @new, now)
     and rules.leaves_time_for_appointments(day, @new)
+    and rules.leaves_time_for_stops(day, @new)
     and rules.favors_fewest_turns(day, @new)
     and rules.has_every_parting(self)
     and expects_only_those_to_come(day, @new, now)
@@ -126,9 +128,10 @@ spec fn continues(day: Day, later: Salon, earlier: Salon, now: Int) -> Bool {
     }
   }
 
-  keeps_seatings and every id: Size {
+  keeps_seatings and later.protect == earlier.protect and every id: Size {
     every minute in 0..=now {
       rules.halves_by(later, id, minute) == rules.halves_by(earlier, id, minute)
+        and rules.was_on_break(later, id, minute) == rules.was_on_break(earlier, id, minute)
         and every place: Int {
           if rules.was_busy(day, earlier, id, minute, place) {
             rules.was_busy(day, later, id, minute, place)

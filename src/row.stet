@@ -20,6 +20,9 @@ pub type Row { pub readonly tickets: List<Ticket> = [], pub readonly halves: Int
     every earlier in 0..later { @tickets[earlier].end <= @tickets[later].start }
   }
 
+  // No service lasts more than a day, so every chair is empty by the end of the next.
+  claim every ticket in @tickets { ticket.end <= ticket.start + 24 * 60 }
+
 pub fn Row.new() -> Row { Row {} }
 
 // Returns the ticket of the customer who keeps her from taking another one now.

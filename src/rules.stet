@@ -1,10 +1,11 @@
-// NOTES.md's rules, in terms of a day's file and the tickets that a book wrote for it. They don't
-// read the attendance sheet, the list of who is waiting or the lists of appointments, so a slip in
-// keeping one of those can't hide here. Only claims use them.
-import ./day { Day, Minute, Punch, Technician, Visit }
+// NOTES.md's rules, in terms of a day's file and the tickets and breaks that a book wrote for it.
+// They don't read the attendance sheet, the list of who is waiting or the lists of appointments and
+// stops, so a slip in keeping one of those can't hide here. Only claims use them.
+import ./day { Day, Minute, Minutes, Punch, Technician, Visit }
 import ./replay { Replay }
 import ./row { Ticket }
 import ./salon { Salon, after_change }
+import ./time_off { Break }
 
 // Whether her latest punch by this minute put her to work.
 pub spec fn is_working(punches: [Punch], technician: Size, minute: Int) -> Bool {
@@ -132,6 +133,113 @@ pub spec fn is_booked_before(
   }
 }
 
+// How long it is from this punch to her next, if they're a `break` and a `back`.
+pub spec fn break_length(day: Day, at: Int) -> Minutes? {
+  first = try day.punches.get(at)
+  second = try day.punches[at + 1..].first_where(punch => punch.technician == first.technician)
+  if (first.kind, second.kind) is (:start_break, :end_break) {
+    second.time - first.time
+  } else {
+    none
+  }
+}
+
+pub spec fn is_her_break(day: Day, technician: Size, rest: Break) -> Bool {
+  day.punches.get(rest.punch) is some(punch)
+    and punch.technician == technician
+    and punch.time == rest.due
+    and break_length(day, rest.punch) == rest.minutes
+}
+
+// With `--protect`, these are all of her breaks that end with `back`, each at its full length.
+pub spec fn are_her_breaks(day: Day, protect: Minutes?, technician: Size, breaks: [Break]) -> Bool {
+  if protect is none { return breaks.is_empty() }
+
+  are_hers = every rest in breaks { is_her_break(day, technician, rest) }
+  are_hers and every at, punch in day.punches {
+    if punch.technician == technician and break_length(day, at) is not none {
+      any rest in breaks { rest.punch == at }
+    }
+  }
+}
+
+pub spec fn lists_every_break(day: Day, salon: Salon) -> Bool {
+  every id, station in salon.stations {
+    are_her_breaks(day, salon.protect, id, station.time_off.breaks)
+  }
+}
+
+// Each of my customers has left by the time that my break starts, or sits down once it's over.
+pub spec fn keeps_breaks_clear(salon: Salon) -> Bool {
+  every station in salon.stations {
+    every rest in station.time_off.breaks {
+      every ticket in station.row.tickets {
+        ticket.end <= rest.start or rest.start + rest.minutes <= ticket.start
+      }
+    }
+  }
+}
+
+// A break starts at its punch, or as the one before it ends, or as a customer leaves who sat down
+// before its punch.
+pub spec fn starts_breaks_promptly(salon: Salon) -> Bool {
+  every station in salon.stations {
+    breaks = station.time_off.breaks
+    every at, rest in breaks {
+      rest.start == rest.due
+        or (at > 0 and rest.start == breaks[at - 1].start + breaks[at - 1].minutes)
+        or any ticket in station.row.tickets {
+          ticket.start < rest.due and ticket.end == rest.start
+        }
+    }
+  }
+}
+
+pub spec fn was_on_break(salon: Salon, technician: Size, minute: Int) -> Bool {
+  salon.stations.get(technician) is some(station)
+    and any rest in station.time_off.breaks { rest.start <= minute < rest.start + rest.minutes }
+}
+
+// The position of her first `break` or `out` after this minute.
+pub spec fn stop_after(day: Day, technician: Size, minute: Int) -> Int? {
+  day.punches.find_where(
+    punch => punch.technician == technician
+      and punch.time > minute
+      and punch.kind is :start_break | :clock_out
+  )
+}
+
+// Whether a service would run further past her stop than `--protect` allows.
+pub spec fn overruns_stop(
+  day: Day,
+  protect: Minutes?,
+  technician: Size,
+  start: Int,
+  end: Int,
+) -> Bool {
+  protect is some(leeway)
+    and stop_after(day, technician, start) is some(at)
+    and end > day.punches[at].time + leeway
+}
+
+// When a service would be over, along with her stop, if that's a break that it would move.
+pub spec fn ready_again(
+  day: Day,
+  protect: Minutes?,
+  technician: Size,
+  start: Int,
+  end: Int,
+) -> Int {
+  if protect is not none
+      and stop_after(day, technician, start) is some(at)
+      and day.punches[at].time < end
+      and break_length(day, at) is some(minutes) {
+    end + minutes
+  } else {
+    end
+  }
+}
+
 // Whether a technician could have started on this customer, when her place in line came up.
 pub spec fn could_have_taken(
   day: Day,
@@ -141,10 +249,14 @@ pub spec fn could_have_taken(
   minute: Int,
 ) -> Bool {
   visit = day.visits.get(visit_id) else return false
+  end = minute + visit.service.minutes
+  ready = ready_again(day, salon.protect, technician, minute, end)
   suits(day, technician, visit, minute)
+    and not was_on_break(salon, technician, minute)
     and not was_busy(day, salon, technician, minute, place_in_line(day, visit_id))
     and (visit.kind is :appointment(_)
-      or not is_booked_before(day, salon, technician, minute + visit.service.minutes, minute))
+      or not (is_booked_before(day, salon, technician, ready, minute)
+        or overruns_stop(day, salon.protect, technician, minute, end)))
 }
 
 // Whether a customer waited through a minute in which some technician could have taken her.
@@ -171,6 +283,20 @@ pub spec fn leaves_time_for_appointments(day: Day, salon: Salon) -> Bool {
     if salon.seating(visit_id) is some(seated) and visit.kind is not :appointment(_) {
       start = seated.ticket.start
       not is_booked_before(day, salon, seated.technician, start + visit.service.minutes, start + 1)
+    }
+  }
+}
+
+// Nor was one started who would run too far past her technician's stop, or move a break there into
+// an appointment.
+pub spec fn leaves_time_for_stops(day: Day, salon: Salon) -> Bool {
+  every visit_id, visit in day.visits {
+    if salon.seating(visit_id) is some(seated) and visit.kind is not :appointment(_) {
+      start = seated.ticket.start
+      end = start + visit.service.minutes
+      ready = ready_again(day, salon.protect, seated.technician, start, end)
+      not overruns_stop(day, salon.protect, seated.technician, start, end)
+        and not is_booked_before(day, salon, seated.technician, ready, start + 1)
     }
   }
 }

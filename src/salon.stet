@@ -1,6 +1,7 @@
 // The salon floor as one book runs it, and the new book's rule for whose turn it is.
 import ./day { Day, Minute, Minutes, Technician, Visit }
 import ./row { Row, Ticket }
+import ./rules
 import ./time_off { Break, Stop, TimeOff }
 
 pub data Appointment { visit: Size, time: Minute }
@@ -71,6 +72,7 @@ pub spec fn Station.is_after_change(self, before: Station, visits: [Visit], now:
     and @row.tickets == before.row.tickets.with_item_at(before.row.tickets.size - 1, ticket)
     and @technician == before.technician
     and @appointments == before.appointments
+    and @time_off == before.time_off
 }
 
 // A change is refused if the technician doesn't do the new service.
@@ -81,6 +83,14 @@ fn Station.change_service(edit self, visits: [Visit], now: Int) {
   change =
     visits[ticket.visit].changes.first_where(each => ticket.start + each.after == now) else return
   if @technician.does(change.service) { @row.change_service(change.service, now) }
+}
+
+pub spec fn Station.is_after_moving_breaks(self, before: Station, now: Int) -> Bool {
+  has_customer = any ticket in before.row.tickets { ticket.end > now }
+  @time_off.is_moved_from(before.time_off, has_customer, now)
+    and @row == before.row
+    and @technician == before.technician
+    and @appointments == before.appointments
 }
 
 // Where a visit's ticket is.
@@ -115,6 +125,11 @@ pub spec fn is_booked(day: Day, technician: Size, appointment: Appointment) -> B
 
 pub fn Salon.new(day: Day, protect: Minutes? = none) -> Salon {
   claim result.has_staff_of(day)
+  claim result.protect == protect and result.has_time_off_of(day)
+  claim every station in result.stations {
+    every rest in station.time_off.breaks { rest.start == rest.due }
+  }
+
   claim every station in result.stations { station.row.tickets.is_empty() }
   claim every visit_id: Size { result.seating(visit_id) is none }
 
@@ -137,6 +152,12 @@ pub fn Salon.new(day: Day, protect: Minutes? = none) -> Salon {
       }
     }
 
+    invariant every id, station in stations {
+      station.time_off.has_stops_of(day, id, protect)
+        and rules.are_her_breaks(day, protect, id, station.time_off.breaks)
+        and every rest in station.time_off.breaks { rest.start == rest.due }
+    }
+
     if visit.kind is :appointment(technician) {
       stations[technician].appointments.push(Appointment { visit: visit_id, time: visit.arrives })
     }
@@ -148,6 +169,17 @@ pub fn Salon.new(day: Day, protect: Minutes? = none) -> Salon {
 pub spec fn Salon.has_staff_of(self, day: Day) -> Bool {
   @stations.size == day.technicians.size
     and every id, station in @stations { station.technician == day.technicians[id] }
+}
+
+pub spec fn Salon.has_time_off_of(self, day: Day) -> Bool {
+  rules.lists_every_break(day, self)
+    and every id, station in @stations { station.time_off.has_stops_of(day, id, @protect) }
+}
+
+pub spec fn Salon.has_same_time_off(self, before: Salon) -> Bool {
+  @protect == before.protect
+    and @stations.size == before.stations.size
+    and every id, station in @stations { station.time_off == before.stations[id].time_off }
 }
 
 pub spec fn Salon.has_no_ticket_after(self, minute: Int) -> Bool {
@@ -189,8 +221,17 @@ pub fn Salon.seating(self, visit_id: Size) -> Seating? {
 pub spec fn Salon.may_take(self, technician: Size, visit: Visit, now: Int) -> Bool {
   station = @stations.get(technician) else return false
   is_free = every ticket in station.row.tickets { ticket.end <= now }
+    and every rest in station.time_off.breaks { not rest.start <= now < rest.start + rest.minutes }
   is_qualified = station.technician.skills.has(visit.service.name)
-  can_finish = every next in station.appointments { now + visit.service.minutes <= next.time }
+  end = now + visit.service.minutes
+  keeps_stop = if station.time_off.stops.first_where(each => each.time > now) is some(stop) {
+    back = if end > stop.time and stop.break_minutes is some(minutes) { end + minutes } else { end }
+    end <= stop.finish_by and every next in station.appointments { back <= next.time }
+  } else {
+    true
+  }
+
+  can_finish = keeps_stop and every next in station.appointments { end <= next.time }
   is_free and is_qualified and match visit.kind {
     :ordinary => can_finish
     :request(wanted) => technician == wanted and can_finish
@@ -272,6 +313,7 @@ pub fn Salon.seat(edit self, visit_id: Size, visit: Visit, technician: Size, now
 
   claim @expects_all_but(old self, visit_id, visit)
   claim every id, before in old @stations { @stations[id].technician == before.technician }
+  claim @has_same_time_off(old self)
 
   edit row = @stations[technician].row
   position = row.tickets.size
@@ -316,7 +358,13 @@ pub fn Salon.change_services(edit self, visits: [Visit], now: Int) {
 
 // Call this in each minute, after the changes in the chair and before anyone is seated.
 pub fn Salon.move_breaks(edit self, now: Int) {
-  for edit station in @stations {
+  claim @stations.size == (old @stations).size
+  claim every id, station in @stations { station.is_after_moving_breaks((old @stations)[id], now) }
+  claim every each: Size { @seating(each) == (old self).seating(each) }
+
+  for id, edit station in @stations {
+    invariant every rest in id..@stations.size { @stations[rest] == (old @stations)[rest] }
+
     station.time_off.move_breaks(has_customer: station.row.in_chair(now) is not none, now)
   }
 }
@@ -325,6 +373,7 @@ pub fn Salon.move_breaks(edit self, now: Int) {
 pub fn Salon.stop_expecting(edit self, visit_id: Size, visit: Visit) {
   // It takes out her appointment and no other, and changes nothing else.
   claim @expects_all_but(old self, visit_id, visit)
+  claim @has_same_time_off(old self)
   claim @stations.size == (old @stations).size
   claim every id, before in old @stations {
     @stations[id].row == before.row and @stations[id].technician == before.technician

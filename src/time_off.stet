@@ -1,5 +1,6 @@
 // One technician's breaks and the ends of her shifts, as `--protect` honors them.
 import ./day { Day, Minute, Minutes }
+import ./rules
 
 // A `break` or an `out`. A walk-in or a request that she takes before it has to end by `finish_by`.
 // It only has `break_minutes` if it's a break that ends with `back`.
@@ -15,15 +16,56 @@ pub fn Break.end(self) -> Int { @start + @minutes }
 pub fn Break.as_punched(self) -> Break { Break { ..self, start: @due } }
 
 // It's empty in a book that doesn't look ahead to punches.
-pub data TimeOff { stops: List<Stop> = [], breaks: List<Break> = [] }
+pub type TimeOff { pub readonly stops: List<Stop> = [], pub readonly breaks: List<Break> = [] }
+  claim every later in 0..@stops.size {
+    every earlier in 0..later { @stops[earlier].time <= @stops[later].time }
+  }
+
+  // No break starts before its punch, or before her earlier ones are over.
+  claim every rest in @breaks { rest.due <= rest.start }
+  claim every at, later in @breaks {
+    every earlier in @breaks[..at] { earlier.comes_before(later) }
+  }
+
+spec fn Break.comes_before(self, later: Break) -> Bool {
+  @punch < later.punch and @due <= later.due and @start + @minutes <= later.start
+}
 
 pub fn TimeOff.new(day: Day, technician: Size, protect: Minutes?) -> TimeOff {
-  var time_off = TimeOff {}
-  leeway = protect else return time_off
+  claim result.has_stops_of(day, technician, protect)
+  claim rules.are_her_breaks(day, protect, technician, result.breaks)
+  claim every rest in result.breaks { rest.start == rest.due }
+
+  leeway = protect else return TimeOff {}
+  var stops = List<Stop>(), breaks = List<Break>()
   for at, punch in day.punches {
+    invariant every minute: Int {
+      stops.first_where(stop => stop.time > minute)
+        == if rules.stop_after(day, technician, minute) is some(found) and found < at {
+          stop_at(day, found, leeway)
+        } else {
+          none
+        }
+    }
+
+    invariant every stop in stops {
+      every later in at..day.punches.size { stop.time <= day.punches[later].time }
+    }
+
+    invariant every rest in breaks {
+      rest.punch < at and rest.start == rest.due and rules.is_her_break(day, technician, rest)
+    }
+
+    invariant every earlier in 0..at {
+      if day.punches[earlier].technician == technician
+          and rules.break_length(day, earlier) is not none {
+        any rest in breaks { rest.punch == earlier }
+      }
+    }
+
     if punch.technician != technician or punch.kind.starts_work { continue }
     break_minutes = break_length(day, at)
-    time_off.stops.push(Stop {
+    stops.push(Stop {
       time: punch.time,
       finish_by: punch.time + leeway,
       ends_shift: punch.kind is :clock_out,
@@ -31,26 +73,81 @@ pub fn TimeOff.new(day: Day, technician: Size, protect: Minutes?) -> TimeOff {
     })
 
     if break_minutes is some(minutes) {
-      time_off.breaks.push(Break { punch: at, due: punch.time, start: punch.time, minutes })
+      breaks.push(Break { punch: at, due: punch.time, start: punch.time, minutes })
     }
   }
 
-  time_off
+  TimeOff { stops, breaks }
+}
+
+spec fn stop_at(day: Day, at: Int, leeway: Minutes) -> Stop? {
+  punch = try day.punches.get(at)
+  Stop {
+    time: punch.time,
+    finish_by: punch.time + leeway,
+    ends_shift: punch.kind is :clock_out,
+    break_minutes: rules.break_length(day, at),
+  }
+}
+
+// Whether, in any minute, her next stop here is the one that the day's punches give.
+pub spec fn TimeOff.has_stops_of(self, day: Day, technician: Size, protect: Minutes?) -> Bool {
+  every minute: Int {
+    @stops.first_where(stop => stop.time > minute)
+      == if protect is some(leeway) and rules.stop_after(day, technician, minute) is some(at) {
+        stop_at(day, at, leeway)
+      } else {
+        none
+      }
+  }
 }
 
 // Returns none unless this punch is a `break`, and her next is a `back`.
 fn break_length(day: Day, at: Size) -> Minutes? {
+  claim result == rules.break_length(day, at)
+
   punch = day.punches[at]
   if punch.kind is not :start_break { return none }
   next = try day.punches[at + 1..].first_where(each => each.technician == punch.technician)
   if next.kind is :end_break { next.time - punch.time } else { none }
 }
 
+// Whether this is `before`, with each break that hadn't started put off just as far as it has to
+// be.
+pub spec fn TimeOff.is_moved_from(self, before: TimeOff, has_customer: Bool, now: Int) -> Bool {
+  chair_is_empty = if has_customer { now + 1 } else { now }
+  @stops == before.stops and @breaks.size == before.breaks.size and every at in 0..@breaks.size {
+    is_put_off(@breaks, at, before.breaks[at], chair_is_empty, now)
+  }
+}
+
+spec fn is_put_off(breaks: [Break], at: Int, was: Break, until: Int, now: Int) -> Bool {
+  breaks.get(at) is some(rest)
+    and rest == Break { ..was, start: rest.start }
+    and rest.start
+      == if was.start < now { was.start } else { max(was.start, ready_at(breaks, at, until)) }
+}
+
+spec fn ready_at(breaks: [Break], at: Int, until: Int) -> Int {
+  if breaks.get(at - 1) is some(last) { max(until, last.start + last.minutes) } else { until }
+}
+
 // Puts off the breaks that can't start in this minute. A start is final once its minute has come,
 // and until then it's the earliest that it could be.
 pub fn TimeOff.move_breaks(edit self, has_customer: Bool, now: Int) {
+  claim @is_moved_from(old self, has_customer, now)
+
   var earliest = if has_customer { now + 1 } else { now }
-  for edit rest in @breaks {
+  spec until = earliest
+  for at, edit rest in @breaks {
+    invariant earliest == ready_at(@breaks, at, until)
+    invariant every done in 0..at { is_put_off(@breaks, done, (old @breaks)[done], until, now) }
+    invariant every left in at..@breaks.size { @breaks[left] == (old @breaks)[left] }
+    invariant every done in 0..at {
+      @breaks[done].start + @breaks[done].minutes <= earliest
+        and every earlier in 0..done { @breaks[earlier].comes_before(@breaks[done]) }
+    }
+
     if rest.start >= now { rest.start = max(rest.start, earliest) }
     earliest = max(earliest, rest.end())
   }
@@ -59,10 +156,18 @@ pub fn TimeOff.move_breaks(edit self, has_customer: Bool, now: Int) {
 // This and `break_at` are asked for each waiting customer in each minute, hence the binary
 // searches.
 pub fn TimeOff.next_stop(self, now: Int) -> Stop? {
+  claim result == @stops.first_where(stop => stop.time > now)
+
   @stops.get(@stops.partition_point(stop => stop.time <= now))
 }
 
 pub fn TimeOff.break_at(self, now: Int) -> Break? {
+  claim if result is some(found) {
+    @breaks.has(found) and found.start <= now < found.start + found.minutes
+  } else {
+    every rest in @breaks { not rest.start <= now < rest.start + rest.minutes }
+  }
+
   next = try @breaks.get(@breaks.partition_point(rest => rest.end() <= now))
   if next.start <= now { next } else { none }
 }
