@@ -49,9 +49,4 @@ proof fn is_owed_no_break(station: Station, now: Int) {
   }
 
   claim every rest in station.time_off.breaks { now < rest.due or rest.start + rest.minutes <= now }
-
-  breaks = station.time_off.breaks
-  if breaks.find_where(rest => now < rest.start + rest.minutes) is some(next) {
-    prove now < breaks[next].due
-  }
 }

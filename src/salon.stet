@@ -152,12 +152,6 @@ pub fn Salon.new(day: Day, protect: Minutes? = none) -> Salon {
       }
     }
 
-    invariant every id, station in stations {
-      station.time_off.has_stops_of(day, id, protect)
-        and rules.are_her_breaks(day, protect, id, station.time_off.breaks)
-        and every rest in station.time_off.breaks { rest.start == rest.due }
-    }
-
     if visit.kind is :appointment(technician) {
       stations[technician].appointments.push(Appointment { visit: visit_id, time: visit.arrives })
     }
@@ -264,6 +258,8 @@ pub fn Salon.whose_turn(self, visit: Visit, on_floor: [Size], now: Minute) -> Si
   var best: Size? = none
   for at, technician in on_floor {
     invariant if best is some(leader) { on_floor[..at].has(leader) }
+
+    // The best so far is ahead of everyone so far who could take her.
     invariant every place in 0..at {
       if @may_take(on_floor[place], visit, now) {
         best is some(leader) and @is_ahead(leader, place, on_floor)
@@ -349,11 +345,7 @@ pub fn Salon.change_services(edit self, visits: [Visit], now: Int) {
     }
   }
 
-  for id, edit station in @stations {
-    invariant every rest in id..@stations.size { @stations[rest] == (old @stations)[rest] }
-
-    station.change_service(visits, now)
-  }
+  for edit station in @stations { station.change_service(visits, now) }
 }
 
 // Call this in each minute, after the changes in the chair and before anyone is seated.
@@ -362,9 +354,7 @@ pub fn Salon.move_breaks(edit self, now: Int) {
   claim every id, station in @stations { station.is_after_moving_breaks((old @stations)[id], now) }
   claim every each: Size { @seating(each) == (old self).seating(each) }
 
-  for id, edit station in @stations {
-    invariant every rest in id..@stations.size { @stations[rest] == (old @stations)[rest] }
-
+  for edit station in @stations {
     station.time_off.move_breaks(has_customer: station.row.in_chair(now) is not none, now)
   }
 }

@@ -56,13 +56,6 @@ pub fn TimeOff.new(day: Day, technician: Size, protect: Minutes?) -> TimeOff {
       rest.punch < at and rest.start == rest.due and rules.is_her_break(day, technician, rest)
     }
 
-    invariant every earlier in 0..at {
-      if day.punches[earlier].technician == technician
-          and rules.break_length(day, earlier) is not none {
-        any rest in breaks { rest.punch == earlier }
-      }
-    }
-
     if punch.technician != technician or punch.kind.starts_work { continue }
     break_minutes = break_length(day, at)
     stops.push(Stop {
@@ -142,11 +135,6 @@ pub fn TimeOff.move_breaks(edit self, has_customer: Bool, now: Int) {
   for at, edit rest in @breaks {
     invariant earliest == ready_at(@breaks, at, until)
     invariant every done in 0..at { is_put_off(@breaks, done, (old @breaks)[done], until, now) }
-    invariant every left in at..@breaks.size { @breaks[left] == (old @breaks)[left] }
-    invariant every done in 0..at {
-      @breaks[done].start + @breaks[done].minutes <= earliest
-        and every earlier in 0..done { @breaks[earlier].comes_before(@breaks[done]) }
-    }
 
     if rest.start >= now { rest.start = max(rest.start, earliest) }
     earliest = max(earliest, rest.end())
