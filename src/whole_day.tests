@@ -195,6 +195,14 @@ test "in neither book is anyone given a customer on a break, or while clocked ou
   }
 }
 
+test "protecting time off leaves the old book as it was" (seed: u64, choice: u8) {
+  day = random_day(seed)
+  plain = replay.play(day)
+  protected = replay.play(day, leeway(choice))
+  expect jobs_in(day, protected.old) == jobs_in(day, plain.old)
+  expect protected.old_tallies == plain.old_tallies
+}
+
 fn check_refused_or_compared(text: Str) {
   // The calls stay outside `expect`, which wouldn't let the `catch` see a punch that's refused.
   printed = {

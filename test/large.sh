@@ -30,3 +30,7 @@ test "$(grep -c '^  Why:' report)" -eq $((10000 - same))
 
 # Every number in that line has its thousands marked.
 if head -n 1 report | grep -q '[0-9]\{4\}'; then exit 1; fi
+
+# With --protect, nobody here clocks out, so the new book loses no minute of any break.
+"$PROGRAM" --protect 20 day > report
+grep -q '^Break minutes lost  *[1-9][0-9]*  *0$' report
