@@ -2,9 +2,10 @@
 
 Nail technicians earn by the customer, so it matters who gets the next walk-in. This command replays a day through the salon's older Python turn book and through its replacement, and explains every turn that differs and what it does to each technician's takings. Attendance stays with the Python book, and both sets of rules read it from there.
 
-    stet build                                # needs Python 3.11 or later, and cc
-    tmp/main examples/saturday.txt            # the takings, and each differing turn
-    tmp/main --sheet examples/saturday.txt    # every customer in both books, and the closing counts
+    stet build                                   # needs Python 3.11 or later, and cc
+    tmp/main examples/saturday.txt               # the takings, and each differing turn
+    tmp/main --sheet examples/saturday.txt       # every customer in both books, and the closing counts
+    tmp/main --protect 10 examples/saturday.txt  # the new book honors time off; also with --sheet
 
 Keep the folder main.foreign beside the program, since it holds the Python. This is one turn from [the Saturday's report](examples/saturday-report.txt):
 
@@ -33,6 +34,20 @@ In both, a walk-in goes to the free, qualified technician with the fewest turns,
 | Her turn comes for a service that she doesn't do | She loses it | Costs nothing |
 | An appointment is coming up | Ignored | She only takes a walk-in, or a request, that she can finish by then |
 | A service is changed in the chair | The count stays as it was written | The count moves by the difference |
+
+## Protecting time off
+Left alone, both books will start a pedicure a minute before lunch. `--protect N` shows what honoring time off does to takings, where N is whole minutes from 0 to 1440. It narrows who can take a customer in the new book, and among those the fewest turns still wins. The old book is unchanged.
+
+- A technician only takes a walk-in or a request that would end at most N minutes after her *stop*, which is her next `break` or `out`. Appointments and changes in the chair aren't limited.
+- A break waits until her chair is empty and her earlier breaks are over, and keeps its length. She gets nobody until it ends. One that ends with `out`, or never, is a stop, but isn't moved, listed or counted.
+- If her stop is a break that the walk-in or request would move, that break also has to end by her next appointment.
+
+A turn that one of these changes is explained as an upcoming break, the end of a shift, a moved break or a break before an appointment:
+
+    Why:      Upcoming break.
+              Starting at 11:25, Mai would finish at 12:10, and stops at 12:00.
+
+The report gains a TIME OFF table. *Break minutes lost* are the minutes of breaks, as that book times them, when she has a customer or is clocked out. *Minutes kept late* are those when she has a customer while clocked out. With `--sheet`, a last table has each break's times in both books.
 
 ## A day's file
     # Services come before the technicians who do them, and those before the events.
@@ -63,6 +78,8 @@ The proofs start from the day as it was read, and end at the figures that the re
 - In the new book, no customer waits through a minute in which a technician who could have taken her sits idle, or takes someone from behind her in line. The line has appointments first and then walk-ins, each in order of arrival.
 - In the new book, a walk-in or a request only goes to someone who can finish before her next appointment. That's for the service that the customer came for, since a change in the chair may overrun.
 - In the new book, a customer never goes past a technician who could have taken her and has fewer turns, or as many and clocked in first. Ties rest on the check of Python's sheet too.
+- With `--protect`, "could have taken her" leaves out just those whom the three rules on time off rule out, and a walk-in or a request never goes to one of them.
+- With `--protect`, every break that ends with `back` has its full length in the new book, in one piece, with no customer and overlapping no other. It starts at its punch, or as her earlier break ends, or as a customer leaves who sat down before the punch. It may run past her `out`.
 - A technician's count in the new book is exactly the worth of her customers' services, so being passed over costs nothing.
 - Every turn that differs between the books has a cause on record.
 
@@ -70,9 +87,9 @@ The proofs start from the day as it was read, and end at the figures that the re
 - The new book picks the fewest turns among those who are free, qualified and can finish in time, and breaks a tie by the sheet's order. Each technician's list of appointments starts as just her own, and loses only the one who is seated or leaves.
 - Seating a customer adds to no other technician's count.
 - A change that's due is made if the technician does the new service. It moves her count by exactly the difference, and leaves her earlier customers and everyone else's count alone.
-- A cause is about the technician that one of the books picked. A knock-on names the customer who is in her chair in the other book, and an upcoming appointment is her very next one, and too soon. Where counts decide, they're the two picks' own.
+- A cause is about the technician that one of the books picked. A knock-on names the customer who is in her chair in the other book, and an upcoming appointment is her very next one, and too soon. A moved break is one that she's on, a stop is her next one and too soon, and a break before an appointment would end after her next one. Where counts decide, they're the two picks' own.
 - A customer's whole price goes to the technician who seated her. The amounts for each turn add up to the change in each technician's takings, and those for one turn to what the salon gains or loses by it.
 
 **Checked on every call**, since nothing is proved about Python: after each punch, its sheet has to have on the floor just those whom the punches put there, in the order that they first clocked in. The old book's pick has to be on the floor, free, qualified and wanted. Where an explanation shows counts, their parts have to lead from the old count to the new one, and the old book's pick has to have had fewer turns there, or as many and have clocked in first. Otherwise the command stops, and prints no report.
 
-**Only tested:** reading the file, which punches are refused, the old book's rules and the order in which it's offered customers, which rule each part of a count is put down to, and all the printing, including the amounts as text, the salon's totals and the WAITING table. Generated days and the Saturday are compared with a separate, plain model of both books, which also works out every line that the report and the sheet should have. A day of 10,000 customers and 60 technicians takes a few seconds.
+**Only tested:** reading the file, which punches are refused, the old book's rules and the order in which it's offered customers, which rule each part of a count is put down to, and all the printing, including the amounts as text, the salon's totals, the WAITING and TIME OFF tables and the sheet's list of breaks. So are which explanation is given when several apply, and that `--protect` leaves the old book alone. Generated days and the Saturday are compared, with and without `--protect`, with a separate, plain model of both books, which also works out every line that the report and the sheet should have. A day of 10,000 customers and 60 technicians takes a few seconds.
