@@ -1,7 +1,7 @@
 # Notes
 
 ## Open questions
-- **Should `--protect` look past her first stop?** It doesn't. With `--protect 15`, a break from 17:30 to 17:55 and an `out` at 18:00, she can take a walk-in until 17:45, and loses the last 10 minutes of the moved break. A moved break can also push a second one into an appointment. The alternative is to pass her over for those too.
+- **Should `--protect` look past her first stop?** It doesn't. With `--protect 15`, a break from 17:30 to 17:55 and an `out` at 18:00, she can take a walk-in that ends at 17:45, and loses the last 10 minutes of the moved break. A moved break can also push a second one into an appointment. The alternative is to pass her over for those too.
 
 ## Rules that must always hold
 1. An ordinary walk-in goes to the free, qualified technician with the fewest turns who can finish before her next appointment. Nobody waits while there is such a technician. With `--protect`, that's among those whose time off allows it, as below.
