@@ -1,10 +1,11 @@
 # Notes
 
 ## Open questions
-- **Should `--protect` look past her first stop?** It doesn't. With `--protect 15`, a break from 17:30 to 17:55 and an `out` at 18:00, she can take a walk-in that ends at 17:45, and loses the last 10 minutes of the moved break. A moved break can also push a second one into an appointment. The alternative is to pass her over for those too.
+- **Should a last call give a customer to someone that she didn't ask for or book?** It doesn't. The ticket gives "any customer" to the fewest turns among "all the free technicians", but doesn't lift rule 5. So her last call is only with her own technician, and she leaves if that one doesn't fit, even while another is free.
+- **Should a last call come sooner if her wait runs out during the break?** It doesn't. With `--protect 0` and a break from 12:00 to 12:30, a 45-minute customer who comes at 11:25 is seated if she waits 34 minutes, but lost if she waits 35, since the break has begun (rule 4). The alternative is to seat her in the minute before it.
 
 ## Rules that must always hold
-1. An ordinary walk-in goes to the free, qualified technician with the fewest turns who can finish before her next appointment. Nobody waits while there is such a technician. With `--protect`, that's among those whose time off allows it, as below.
+1. An ordinary walk-in goes to the free, qualified technician with the fewest turns who can finish before her next appointment. Nobody waits while there is such a technician. With `--protect`, that's among those whose time off allows it, as below, and a last call allows more.
 2. Being passed over never costs me a turn, even if it's for my time off. My count is the customers I've had, and nothing else.
 3. When my customer changes her service, my count moves by exactly the difference, and nobody else's moves.
 4. I never have two customers at once, and I'm never given one while I'm on a break or clocked out.
@@ -12,6 +13,9 @@
 6. Every turn that differs between the books is explained, and the dollars in those explanations add up to the change in my takings.
 7. With `--protect`, I get each break whole, in one piece and with no customer, unless I clock out before it's over.
 8. Only `--protect` looks ahead to punches, moves a break or prints anything about time off, and it never changes the old book.
+9. With `--last-call`, a customer isn't lost in her last minute just to keep a break on time when it could move.
+10. A last call never takes a customer from someone who could have had her in that minute without it.
+11. Only `--last-call` gives a last call, and it never changes the old book.
 
 ## Other rules
 - Finishing at the very minute of an appointment counts as finishing before it.
@@ -32,10 +36,16 @@
 - A price is at most $1,000,000, and a length of time is at most a day.
 
 With `--protect N`, where N is whole minutes from 0 to 1440:
-- A technician's stop is her first `break` or `out` after this minute. She only takes a walk-in or a request whose service would end at most N minutes after it. Appointments aren't limited.
+- A technician's stop is her first `break` or `out` after this minute. She only takes a walk-in or a request whose service would end at most N minutes after it. Appointments aren't limited, and her later stops aren't looked at.
 - A break lasts as long as from `break` to `back`, even zero minutes. It starts at the first minute, from its punch on, when her chair is empty and her earlier breaks are over. That's settled after the minute's changes and punches, and before seating.
 - Until a break ends she gets nobody, not even an appointment, whatever she has punched since. She's free in the minute that it ends.
 - A break that ends with `out`, or never, is a stop, but isn't moved, listed or counted. An explanation calls it an upcoming break.
 - If her stop is a break that a walk-in or a request would move, the moved break has to end by her next appointment. A service that ends in the very minute of the punch doesn't move it.
 - Where the new book couldn't use the old book's pick, the explanation is the first that applies of a knock-on, a moved break, an upcoming appointment, her stop, and a break before an appointment.
 - A break can be moved past her `out`, or past midnight, and is still listed. Minutes after midnight count in TIME OFF, and someone who never punches `out` is never clocked out.
+
+With `--last-call`, which needs `--protect`:
+- A customer in the last minute that she'll wait gets a last call if the new book has nobody for her. It comes at her place in line, before those behind her are offered.
+- At a last call, a stop that's a break ending with `back` doesn't limit the service, whatever N is. Every other rule holds, and her later stops still aren't looked at.
+- If the books first part over her at her last call, whether or not it seats her, such a break is skipped in the order of explanations. If someone could take her as usual in that minute, there was no last call, and it isn't skipped.
+- The report marks the time of a customer who was seated at a last call. The mark alone doesn't make a turn differ, and the sheet has none.
