@@ -93,7 +93,7 @@ pub fn find(
   if old_pick?.technician == new_pick { return none }
 
   if old_pick?.technician is some(technician)
-      and new_salon.stations[technician].obstacle(visit, now) is some(obstacle) {
+      and new_salon.stations[technician].obstacle(visit, now, :usual) is some(obstacle) {
     return match obstacle {
       :busy(ticket) => :busy_in_new(Seating { technician, ticket })
       :on_break(rest) => :on_break(technician, rest)

@@ -1,4 +1,4 @@
-// whose-turn [--sheet] [--protect N] DAY
+// whose-turn [--sheet] [--protect N [--last-call]] DAY
 import cli
 import io
 import system
@@ -17,7 +17,8 @@ data Options {
   day: cli.File,
   sheet: Bool,        // list every customer and the closing counts, in place of the explanations
   protect: Minutes?,  // honor time off in the new book, which a walk-in may overrun by N minutes
-}
+  last_call: Bool,    // with --protect, move a break for a customer who is about to leave
+} where protect is not none or not last_call, "--last-call needs --protect"
 
 Options is cli.Cli { day as "DAY", protect as "--protect N" }
 
@@ -25,7 +26,7 @@ type Failure { exit_code: u8, message: Text }
 
 fn output_for(text: Str, options: Options) -> Text {
   day = day_file.parse(text)
-  played = replay.play(day, options.protect)
+  played = replay.play(day, options.protect, options.last_call)
   if options.sheet { return sheet.both_books(day, played) }
   report.comparison(day, takings.turns(day, played), lost_time.of_salon(day, played))
 }

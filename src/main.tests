@@ -124,6 +124,16 @@ test "--protect takes whole minutes from 0 to 1440, and anything else exits with
   })
 }
 
+test "--last-call without --protect exits with 2" with scenarios {
+  with_tool(() => {
+    for options in ["--last-call", "--last-call --sheet"] {
+      result = run_command("{options} morning")
+      expect result.exit_code == 2 and result.stdout.is_empty()
+      expect result.stderr.contains("--last-call needs --protect")
+    }
+  })
+}
+
 test "a punch that Python refuses exits with 1" with scenarios {
   with_tool(() => {
     write_file("twice", morning + "12:00 in Mai")

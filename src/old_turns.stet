@@ -9,7 +9,7 @@ pub data OldPick { technician: Size, tallies: List<Tally> }
 // The old book doesn't look ahead, so an appointment is no obstacle here.
 fn could_start(salon: Salon, technician: Size, visit: Visit, now: Minute) -> Bool {
   visit.accepts(technician)
-    and salon.stations[technician].obstacle(visit, now) is none | some(:would_be_late(_))
+    and salon.stations[technician].obstacle(visit, now, :usual) is none | some(:would_be_late(_))
 }
 
 // Python is only asked once somebody could start, and not in every minute that a customer waits.

@@ -8,7 +8,7 @@ import ./day { Day, Minute, Minutes, Visit, minutes_per_day }
 import ./old_book { Tally, TurnBook }
 import ./old_turns
 import ./rules
-import ./salon { Appointment, Salon, Station, is_booked }
+import ./salon { Appointment, Offer, Salon, Station, is_booked }
 
 // `partings` has each visit that the books didn't give to the same technician at the same time.
 // `old_tallies` has the old book's rows at the end of the day.
@@ -31,7 +31,7 @@ type Desk {
 }
 
 // With `protect`, the new book honors time off, and lets a walk-in run that far past a stop.
-pub fn play(day: Day, protect: Minutes? = none) -> Replay {
+pub fn play(day: Day, protect: Minutes? = none, gives_last_calls: Bool = false) -> Replay {
   // In neither book is a technician given a customer on a break or while clocked out, or one whose
   // service she doesn't do, or one who asked for or booked someone else.
   claim if succeeds {
@@ -71,7 +71,7 @@ pub fn play(day: Day, protect: Minutes? = none) -> Replay {
 
   var desk = Desk {
     book: TurnBook.open(day.technicians),
-    replay: Replay { old: Salon(day), new: Salon(day, protect) },
+    replay: Replay { old: Salon(day), new: Salon(day, protect, gives_last_calls) },
   }
 
   for now in 0..minutes_per_day {
@@ -250,7 +250,12 @@ fn Desk.offer(edit self, day: Day, visit_id: Size, now: Minute) {
     none
   }
 
-  new_pick = if waits_in_new { @pick_by_new_book(day, visit_id, now) } else { none }
+  var offer = Offer.usual
+  var new_pick = if waits_in_new { @pick_by_new_book(day, visit_id, now, offer) } else { none }
+  if @replay.new.gives_last_calls and waits_in_new and new_pick is none and visit.leaves() == now {
+    offer = :last_call
+    new_pick = @pick_by_new_book(day, visit_id, now, offer)
+  }
 
   if waits_in_old
       and waits_in_new
@@ -269,14 +274,14 @@ fn Desk.offer(edit self, day: Day, visit_id: Size, now: Minute) {
 }
 
 // Restates `whose_turn`'s claims in the terms of the whole day's rules.
-fn Desk.pick_by_new_book(self, day: Day, visit_id: Size, now: Minute) -> Size? {
+fn Desk.pick_by_new_book(self, day: Day, visit_id: Size, now: Minute, offer: Offer) -> Size? {
   proved require visit_id < day.visits.size
     and has_seated_only_those_ahead(day, @replay.new, visit_id, now)
   proved require @replay.is_sound(day, now) and @replay.has_no_ticket_after(now)
   proved require @has_floor_at(day, now)
   claim if result is some(chosen) {
     @on_floor.has(chosen)
-      and @replay.new.may_take(chosen, day.visits[visit_id], now)
+      and @replay.new.may_take(chosen, day.visits[visit_id], now, offer)
       and rules.has_fewest_turns(day, @replay.new, chosen, visit_id, now)
   } else {
     every id in 0..day.technicians.size {
@@ -287,5 +292,5 @@ fn Desk.pick_by_new_book(self, day: Day, visit_id: Size, now: Minute) -> Size? {
   visit = day.visits[visit_id]
   proof nobody_is_overlooked(day, @replay, visit_id, now)
   proof free_counts_are_final(@replay.new, visit, now)
-  @replay.new.whose_turn(visit, @on_floor, now)
+  @replay.new.whose_turn(visit, @on_floor, now, offer)
 }

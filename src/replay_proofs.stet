@@ -171,7 +171,7 @@ proof fn nobody_is_overlooked(day: Day, replay: Replay, visit_id: Size, now: Min
 
   claim every id in 0..day.technicians.size {
     if rules.could_have_taken(day, replay.new, id, visit_id, now) {
-      replay.new.may_take(id, day.visits[visit_id], now)
+      replay.new.may_take(id, day.visits[visit_id], now, :usual)
     }
   }
 }
@@ -179,6 +179,8 @@ proof fn nobody_is_overlooked(day: Day, replay: Replay, visit_id: Size, now: Min
 // The count of a technician who is free is all from customers that she has finished.
 proof fn free_counts_are_final(salon: Salon, visit: Visit, now: Minute) {
   claim every id: Size {
-    if salon.may_take(id, visit, now) { rules.halves_by(salon, id, now) == salon.halves(id) }
+    if salon.may_take(id, visit, now, :usual) {
+      rules.halves_by(salon, id, now) == salon.halves(id)
+    }
   }
 }

@@ -27,7 +27,10 @@ pub type Obstacle =
   | would_overrun(Stop)
   | would_be_back_late(back: Int, Appointment)
 
-pub fn Station.obstacle(self, visit: Visit, now: Minute) -> Obstacle? {
+// At a last call, a break that can move doesn't limit the service.
+pub type Offer = usual | last_call
+
+pub fn Station.obstacle(self, visit: Visit, now: Minute, offer: Offer) -> Obstacle? {
   // An explanation passes this on, so it names the customer who is really in her chair, or else her
   // very next appointment.
   claim if result is some(:busy(ticket)) { @row.tickets.last() == ticket and now < ticket.end }
@@ -47,7 +50,8 @@ pub fn Station.obstacle(self, visit: Visit, now: Minute) -> Obstacle? {
   if @appointments.first() is some(next) and next.time < end { return :would_be_late(next) }
 
   stop = try @time_off.next_stop(now)
-  if end > stop.finish_by { return :would_overrun(stop) }
+  gives_way = offer is :last_call and stop.break_minutes is not none
+  if end > stop.finish_by and not gives_way { return :would_overrun(stop) }
 
   // Only a break that this customer would move has to end by her next appointment.
   if end <= stop.time { return none }
@@ -102,6 +106,7 @@ pub data Seating { technician: Size, ticket: Ticket }
 pub type Salon {
   pub readonly stations: List<Station>,
   pub readonly protect: Minutes?,
+  pub readonly gives_last_calls: Bool,
   places: Map<Size, Place> = Map(),
 }
   // A customer who has been seated has just one ticket, and her place leads to it. So she's counted
@@ -123,7 +128,7 @@ pub spec fn is_booked(day: Day, technician: Size, appointment: Appointment) -> B
     and visit.arrives == appointment.time
 }
 
-pub fn Salon.new(day: Day, protect: Minutes? = none) -> Salon {
+pub fn Salon.new(day: Day, protect: Minutes? = none, gives_last_calls: Bool = false) -> Salon {
   claim result.has_staff_of(day)
   claim result.protect == protect and result.has_time_off_of(day)
   claim every station in result.stations {
@@ -157,7 +162,7 @@ pub fn Salon.new(day: Day, protect: Minutes? = none) -> Salon {
     }
   }
 
-  Salon { stations, protect }
+  Salon { stations, protect, gives_last_calls }
 }
 
 pub spec fn Salon.has_staff_of(self, day: Day) -> Bool {
@@ -212,7 +217,7 @@ pub fn Salon.seating(self, visit_id: Size) -> Seating? {
 }
 
 // Says in SPEC.md's terms who may take a customer. It shares no code with `Station.obstacle`.
-pub spec fn Salon.may_take(self, technician: Size, visit: Visit, now: Int) -> Bool {
+pub spec fn Salon.may_take(self, technician: Size, visit: Visit, now: Int, offer: Offer) -> Bool {
   station = @stations.get(technician) else return false
   is_free = every ticket in station.row.tickets { ticket.end <= now }
     and every rest in station.time_off.breaks { not rest.start <= now < rest.start + rest.minutes }
@@ -220,7 +225,8 @@ pub spec fn Salon.may_take(self, technician: Size, visit: Visit, now: Int) -> Bo
   end = now + visit.service.minutes
   keeps_stop = if station.time_off.stops.first_where(each => each.time > now) is some(stop) {
     back = if end > stop.time and stop.break_minutes is some(minutes) { end + minutes } else { end }
-    end <= stop.finish_by and every next in station.appointments { back <= next.time }
+    (end <= stop.finish_by or (offer is :last_call and stop.break_minutes is not none))
+      and every next in station.appointments { back <= next.time }
   } else {
     true
   }
@@ -241,17 +247,20 @@ spec fn Salon.is_ahead(self, technician: Size, place: Int, on_floor: [Size]) -> 
 }
 
 // `on_floor` is in the order that breaks ties.
-pub fn Salon.whose_turn(self, visit: Visit, on_floor: [Size], now: Minute) -> Size? {
+pub fn Salon.whose_turn(self, visit: Visit, on_floor: [Size], now: Minute, offer: Offer) -> Size? {
   // Nobody waits while a technician could take her.
   claim if result is none {
-    every other in on_floor { not @may_take(other, visit, now) }
+    every other in on_floor { not @may_take(other, visit, now, offer) }
   }
 
   // She goes to the fewest turns among those who could, and a tie goes to the first on the sheet.
-  claim if result is some(chosen) { on_floor.has(chosen) and @may_take(chosen, visit, now) }
+  claim if result is some(chosen) {
+    on_floor.has(chosen) and @may_take(chosen, visit, now, offer)
+  }
+
   claim if result is some(chosen) {
     every place, other in on_floor {
-      if @may_take(other, visit, now) { @is_ahead(chosen, place, on_floor) }
+      if @may_take(other, visit, now, offer) { @is_ahead(chosen, place, on_floor) }
     }
   }
 
@@ -261,13 +270,13 @@ pub fn Salon.whose_turn(self, visit: Visit, on_floor: [Size], now: Minute) -> Si
 
     // The best so far is ahead of everyone so far who could take her.
     invariant every place in 0..at {
-      if @may_take(on_floor[place], visit, now) {
+      if @may_take(on_floor[place], visit, now, offer) {
         best is some(leader) and @is_ahead(leader, place, on_floor)
       }
     }
 
     if not visit.accepts(technician) { continue }
-    if @stations[technician].obstacle(visit, now) is not none { continue }
+    if @stations[technician].obstacle(visit, now, offer) is not none { continue }
     if best is some(leader) and @halves(leader) <= @halves(technician) { continue }
     best = technician
   }
