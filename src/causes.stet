@@ -4,7 +4,7 @@ import ./old_book { Tally, WrongAnswer }
 import ./old_turns { OldPick }
 import ./row { Row, Ticket }
 import ./rules
-import ./salon { Appointment, Salon, Seating }
+import ./salon { Appointment, Offer, Salon, Seating }
 import ./time_off { Break, Stop }
 
 // Each of the ways that a technician's two counts can come apart.
@@ -40,7 +40,8 @@ spec fn Counts.is_true(self, tallies: [Tally], new_salon: Salon) -> Bool {
     and @old + @gaps.sum(gap => gap.halves) == @new
 }
 
-// Returns none if the books agree. The customer has to be waiting in both salons.
+// Returns none if the books agree. The customer has to be waiting in both salons, and `offer` is
+// the last that the new book made.
 pub fn find(
   day: Day,
   visit: Visit,
@@ -48,6 +49,7 @@ pub fn find(
   old_pick: OldPick?,
   new_salon: Salon,
   new_pick: Size?,
+  offer: Offer,
   now: Minute,
 ) -> Cause? {
   claim if succeeds { (result is none) == (old_pick?.technician == new_pick) }
@@ -62,6 +64,7 @@ pub fn find(
       :would_overrun(technician, stop) => old_pick?.technician == technician
         and new_salon.stations[technician].time_off.next_stop(now) == stop
         and stop.finish_by < now + visit.service.minutes
+        and (offer is :usual or stop.break_minutes is none)
       :would_be_back_late(technician, back, next) => old_pick?.technician == technician
         and new_salon.stations[technician].time_off.next_stop(now) is some(stop)
         and stop.time < now + visit.service.minutes
@@ -93,7 +96,7 @@ pub fn find(
   if old_pick?.technician == new_pick { return none }
 
   if old_pick?.technician is some(technician)
-      and new_salon.stations[technician].obstacle(visit, now, :usual) is some(obstacle) {
+      and new_salon.stations[technician].obstacle(visit, now, offer) is some(obstacle) {
     return match obstacle {
       :busy(ticket) => :busy_in_new(Seating { technician, ticket })
       :on_break(rest) => :on_break(technician, rest)

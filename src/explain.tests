@@ -3,9 +3,14 @@ import ./helpers { opening_with }
 import ./replay
 import ./takings
 
-fn explained(visit_id: Size, events: [Str], protect: Minutes? = none) -> Text {
+fn explained(
+  visit_id: Size,
+  events: [Str],
+  protect: Minutes? = none,
+  gives_last_calls: Bool = false,
+) -> Text {
   day = opening_with(events)
-  differing = takings.turns(day, replay.play(day, protect))[visit_id]
+  differing = takings.turns(day, replay.play(day, protect, gives_last_calls))[visit_id]
   turn(day, differing, differing.parting else panic("the books agree"))
 }
 
@@ -136,4 +141,27 @@ test "of the reasons why the old book's pick couldn't be used, the first is give
     obstacles[first..].map(((_, event)) => event).join("\n"),
   ]
   expect explained(1, events, protect: 5).contains("Why:      {obstacles[first].0}\n")
+}
+
+const lunch = "12:00 break Linh\n12:30 back Linh"
+const mais_lunch = "12:00 break Mai\n12:30 back Mai"
+const leaving = "11:45 walk-in Ana: Gel, waits 0 min"
+
+test "at a last call, a stop that didn't limit it gives way to the next explanation" {
+  (event, why) = each(
+    ("12:59 appointment Zoe: Gel, with Linh", "Break before an appointment."),
+    (
+      "12:59 appointment Zoe: Gel, with Linh\n11:50 out Mai\n11:50 in Mai",
+      "Break before an appointment.",
+    ),
+    ("11:50 out Linh\n11:50 in Linh", "End of shift."),
+    ("", "Turn counts at 11:45: half turns."),
+  )
+  events = [lunch, mais_lunch, "09:00 walk-in Xia: Polish", leaving, event]
+  expect explained(1, events, protect: 0, gives_last_calls: true).contains("Why:      {why}\n")
+}
+
+test "a break is still the explanation in her last minute, if she needed no last call" {
+  expect explained(0, [lunch, leaving], protect: 0, gives_last_calls: true)
+    .contains("New book: Mai at 11:45, $40.00\n  Why:      Upcoming break.\n")
 }

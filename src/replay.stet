@@ -259,7 +259,7 @@ fn Desk.offer(edit self, day: Day, visit_id: Size, now: Minute) {
 
   if waits_in_old
       and waits_in_new
-      and causes.find(day, visit, @replay.old, old_pick, @replay.new, new_pick, now)
+      and causes.find(day, visit, @replay.old, old_pick, @replay.new, new_pick, offer, now)
         is some(cause) {
     @replay.partings[visit_id] = Parting { time: now, cause }
   }
