@@ -20,7 +20,7 @@ pub fn turn(day: Day, turn: Turn, parting: Parting) -> Text {
   lines = [
     "{customer(day, turn.visit)}, {arrival(day, visit)}",
     "Old book: {outcome(day, visit, turn.old)}",
-    "New book: {outcome(day, visit, turn.new)}",
+    "New book: {outcome(day, visit, turn.new, turn.is_last_call)}",
     "Why:      {why(day, visit, parting).join("\n            ")}",
     "Takings:  {effects(day, turn)}",
   ]
@@ -37,7 +37,7 @@ fn arrival(day: Day, visit: Visit) -> Text {
   "{clock(visit.arrives)} {how}, {visit.service.name}"
 }
 
-fn outcome(day: Day, visit: Visit, seating: Seating?) -> Text {
+fn outcome(day: Day, visit: Visit, seating: Seating?, is_last_call: Bool = false) -> Text {
   seated = seating else {
     return if visit.patience is none {
       "never seated"
@@ -49,6 +49,7 @@ fn outcome(day: Day, visit: Visit, seating: Seating?) -> Text {
   technician = day.technicians[seated.technician]
   service = seated.ticket.service
   var text = "{technician.name} at {clock(seated.ticket.start)}"
+  if is_last_call { text.add(" (last call)") }
   if service != visit.service { text.add(", changed to {service.name}") }
   text.add(", {dollars(service.price)}")
   for change in visit.changes {

@@ -165,3 +165,16 @@ test "a break is still the explanation in her last minute, if she needed no last
   expect explained(0, [lunch, leaving], protect: 0, gives_last_calls: true)
     .contains("New book: Mai at 11:45, $40.00\n  Why:      Upcoming break.\n")
 }
+
+test "a last call is marked in the new book, right after the time" {
+  events = [lunch, "11:25 walk-in Ana: Acrylic, waits 20 min, changes to Gel after 5 min"]
+  expect explained(0, events, protect: 0, gives_last_calls: true) == """
+    #1 Ana, 11:25 walk-in, Acrylic
+      Old book: Linh at 11:25, changed to Gel, $40.00
+      New book: Linh at 11:45 (last call), changed to Gel, $40.00
+      Why:      Upcoming break.
+                Starting at 11:25, Linh would finish at 12:40, and stops at 12:00.
+      Takings:  no change
+
+    """
+}

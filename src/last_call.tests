@@ -2,6 +2,8 @@
 import ./day { Minutes }
 import ./helpers { opening_with, seatings }
 import ./replay
+import ./report
+import ./takings
 
 const lunch = "12:00 break Linh\n12:30 back Linh"
 const mais_lunch = "12:00 break Mai\n12:30 back Mai"
@@ -86,4 +88,13 @@ test "a last call only looks at her first stop, even if that's a break of no len
     "12:35 out Linh",
     "11:45 walk-in Ana: Acrylic, waits 0 min",
   ]) == ["Linh 11:45"]
+}
+
+test "the mark alone doesn't make a turn differ" {
+  day = opening_with([lunch, "11:45 walk-in Ana: Acrylic, waits 0 min"])
+  turns = takings.turns(day, replay.play(day, 0, gives_last_calls: true))
+  expect turns[0].is_last_call
+
+  text = report.comparison(day, turns)
+  expect text.starts_with("1 customer: 1 the same in both books") and not text.contains("Ana")
 }

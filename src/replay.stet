@@ -11,11 +11,13 @@ import ./rules
 import ./salon { Appointment, Offer, Salon, Station, is_booked }
 
 // `partings` has each visit that the books didn't give to the same technician at the same time.
+// `last_calls` has each visit that the new book seated at a last call.
 // `old_tallies` has the old book's rows at the end of the day.
 pub data Replay {
   old: Salon,
   new: Salon,
   partings: Map<Size, Parting> = Map(),
+  last_calls: Set<Size> = Set(),
   old_tallies: List<Tally> = [],
 }
 
@@ -268,6 +270,7 @@ fn Desk.offer(edit self, day: Day, visit_id: Size, now: Minute) {
   if new_pick is some(technician) {
     proof is_owed_no_break(@replay.new.stations[technician], now)
     @replay.new.seat(visit_id, visit, technician, now)
+    if offer is :last_call { @replay.last_calls.add(visit_id) }
   }
 
   proof the_past_stands(day, @replay.new, old @replay.new, now)

@@ -5,7 +5,7 @@ import ./replay { Replay }
 import ./salon { Seating }
 
 // A seating is none if the customer left without being served.
-pub data Turn { visit: Size, old: Seating?, new: Seating?, parting: Parting? }
+pub data Turn { visit: Size, old: Seating?, new: Seating?, is_last_call: Bool, parting: Parting? }
 
 pub fn turns(day: Day, replay: Replay) -> List<Turn> {
   // Each customer has one turn, and the books aren't mixed up.
@@ -14,6 +14,7 @@ pub fn turns(day: Day, replay: Replay) -> List<Turn> {
     turn.visit == visit
       and turn.old == replay.old.seating(visit)
       and turn.new == replay.new.seating(visit)
+      and turn.is_last_call == replay.last_calls.has(visit)
       and turn.parting == replay.partings.get(visit)
   }
 
@@ -21,6 +22,7 @@ pub fn turns(day: Day, replay: Replay) -> List<Turn> {
     visit,
     old: replay.old.seating(visit),
     new: replay.new.seating(visit),
+    is_last_call: replay.last_calls.has(visit),
     parting: replay.partings.get(visit),
   })
 }
