@@ -13,6 +13,7 @@ pub data Miss { visit: Int, technician: Int, on_break: Bool }
 pub data Rest { punch: Int, technician: Int, start: Int, end: Int }
 
 // `jobs` is in the order that the customers were seated. Only the new book is given `protect`.
+// `last_calls` has the visit and the minute of each, whether or not it seated her.
 pub data Model {
   day: Day,
   book: Book,
@@ -20,9 +21,10 @@ pub data Model {
   jobs: List<Job> = [],
   missed: List<Miss> = [],
   rests: List<Rest> = [],
+  last_calls: List<(Int, Int)> = [],
 }
 
-pub fn play(day: Day, book: Book, protect: Int? = none) -> Model {
+pub fn play(day: Day, book: Book, protect: Int? = none, gives_last_calls: Bool = false) -> Model {
   var model = Model { day, book, protect }
   for now in 0..3 * 24 * 60 {
     model.change_services(now)
@@ -36,6 +38,10 @@ pub fn play(day: Day, book: Book, protect: Int? = none) -> Model {
             and (visit.kind is :appointment(_)) == is_booked
             and model.is_still_to_seat(id, now) {
           model.try_to_seat(id, now)
+          if gives_last_calls and model.is_about_to_leave(id, now) {
+            model.last_calls.push((id, now))
+            model.try_to_seat(id, now)
+          }
         }
       }
     }
@@ -96,6 +102,10 @@ fn Model.is_still_to_seat(self, id: Int, now: Int) -> Bool {
   now < 24 * 60
     and now <= visit.arrives + (visit.patience else (24 * 60))
     and not @jobs.any(job => job.visit == id)
+}
+
+fn Model.is_about_to_leave(self, id: Int, now: Int) -> Bool {
+  @is_still_to_seat(id, now) and not @is_still_to_seat(id, now + 1)
 }
 
 fn Model.try_to_seat(edit self, id: Int, now: Int) {
@@ -171,7 +181,9 @@ pub fn Model.stop_in_the_way(self, technician: Int, id: Int, now: Int) -> Punch?
   allowed = try @protect
   visit = @day.visits[id]
   if visit.kind is :appointment(_) { return none }
-  punch = @day.punches[try @stop(technician, now)]
+  at = try @stop(technician, now)
+  if @last_calls.has((id, now)) and @break_length(at) is not none { return none }
+  punch = @day.punches[at]
   if now + visit.service.minutes - punch.time > allowed { punch } else { none }
 }
 

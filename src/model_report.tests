@@ -132,26 +132,27 @@ fn Books.explanation(self, id: Int) -> List<Text> {
 
   var lines: List<Text> = [
     "{@customer(id)}, {time(visit.arrives)} {how}, {visit.service.name}",
-    "Old book: {@outcome(id, @old.job(id))}",
-    "New book: {@outcome(id, @new.job(id))}",
+    "Old book: {@outcome(id, @old)}",
+    "New book: {@outcome(id, @new)}",
   ]
   lines.append(@why(id))
   lines.push("Takings: {@effects(id)}")
   lines
 }
 
-fn Books.outcome(self, id: Int, served: Job?) -> Text {
+fn Books.outcome(self, id: Int, book: Model) -> Text {
   visit = @day.visits[id]
-  job = served else {
+  job = book.job(id) else {
     patience = visit.patience else return "never seated"
     return "left unserved at {time(min(visit.arrives + patience, 23 * 60 + 59))}"
   }
 
+  mark = if book.last_calls.has((id, job.start)) { " (last call)" } else { "" }
   changed = if job.service == visit.service { "" } else { ", changed to {job.service.name}" }
   refusals = visit.changes
     .filter(change => not @day.technicians[job.technician].skills.has(change.service.name))
     .map(change => " (doesn't do {change.service.name})")
-  "{@name(job.technician)} at {time(job.start)}{changed}, {money(job.service.price)}"
+  "{@name(job.technician)} at {time(job.start)}{mark}{changed}, {money(job.service.price)}"
     + refusals.join("")
 }
 

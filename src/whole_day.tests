@@ -82,10 +82,10 @@ fn jobs_in(day: Day, salon: Salon) -> List<Job> {
   jobs
 }
 
-fn check_against_model(day: Day, protect: Minutes? = none) {
-  played = replay.play(day, protect)
+fn check_against_model(day: Day, protect: Minutes? = none, gives_last_calls: Bool = false) {
+  played = replay.play(day, protect, gives_last_calls)
   old_book = model.play(day, :old_book)
-  new_book = model.play(day, :new_book, protect)
+  new_book = model.play(day, :new_book, protect, gives_last_calls)
   expect jobs_in(day, played.old) == old_book.jobs.sorted_by(job => job.visit)
   expect jobs_in(day, played.new) == new_book.jobs.sorted_by(job => job.visit)
 
@@ -169,6 +169,16 @@ test "any day agrees with the model when time off is protected" (
   check_against_model(random_day(seed, hours: if is_long { 10 } else { 3 }), leeway(choice))
 }
 
+test "the Saturday agrees with the model when there are last calls" {
+  day = day_file.parse(saturday.utf8_lossy())
+  check_against_model(day, each<Minutes>(0, 10, 30), gives_last_calls: true)
+}
+
+test "any day agrees with the model when there are last calls" (seed: u64, choice: u8) {
+  set_time_limit(120s)
+  check_against_model(random_day(seed, hours: 10), leeway(choice), gives_last_calls: true)
+}
+
 test "under the new book, only a change in the chair lets a walk-in delay an appointment" (
   seed: u64,
 ) {
@@ -196,11 +206,14 @@ test "in neither book is anyone given a customer on a break, or while clocked ou
 }
 
 test "protecting time off leaves the old book as it was" (seed: u64, choice: u8) {
+  set_time_limit(120s)
   day = random_day(seed)
   plain = replay.play(day)
-  protected = replay.play(day, leeway(choice))
-  expect jobs_in(day, protected.old) == jobs_in(day, plain.old)
-  expect protected.old_tallies == plain.old_tallies
+  for gives_last_calls in [false, true] {
+    protected = replay.play(day, leeway(choice), gives_last_calls)
+    expect jobs_in(day, protected.old) == jobs_in(day, plain.old)
+    expect protected.old_tallies == plain.old_tallies
+  }
 }
 
 fn check_refused_or_compared(text: Str) {

@@ -34,3 +34,9 @@ if head -n 1 report | grep -q '[0-9]\{4\}'; then exit 1; fi
 # With --protect, nobody here clocks out, so the new book loses no minute of any break.
 "$PROGRAM" --protect 20 day > report
 grep -q '^Break minutes lost  *[1-9][0-9]*  *0$' report
+
+# Nor does it with --last-call, when every customer gives up after five hours.
+sed '/ C[0-9]*: /s/$/, waits 300 min/' day > impatient
+"$PROGRAM" --protect 0 --last-call impatient > report
+grep -q '^  New book: .* (last call), ' report
+grep -q '^Break minutes lost  *[1-9][0-9]*  *0$' report
