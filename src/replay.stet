@@ -41,7 +41,8 @@ pub fn play(day: Day, protect: Minutes? = none, gives_last_calls: Bool = false) 
   }
 
   // In the new book, no customer waits through a minute in which a technician could have taken her,
-  // but sat idle or took someone from behind her in line.
+  // but sat idle or took someone from behind her in line. Nor does she leave when a last call could
+  // have kept her.
   claim if succeeds {
     rules.nobody_waits_needlessly(day, result.new, until: 24 * 60)
   }
@@ -49,7 +50,9 @@ pub fn play(day: Day, protect: Minutes? = none, gives_last_calls: Bool = false) 
   // And there, a walk-in only goes to someone who can finish before her next appointment, and never
   // past someone who could have taken her and had fewer turns, or as many and clocked in first.
   claim if succeeds { rules.leaves_time_for_appointments(day, result.new) }
-  claim if succeeds { rules.favors_fewest_turns(day, result.new) }
+  claim if succeeds {
+    rules.favors_fewest_turns(day, result.new, result.last_calls)
+  }
 
   // In both, a customer is timed and charged for the service that she came for, with each change
   // that her technician could make. The last can come due a day after 23:59.
@@ -66,7 +69,16 @@ pub fn play(day: Day, protect: Minutes? = none, gives_last_calls: Bool = false) 
 
   claim if succeeds { rules.keeps_breaks_clear(result.new) }
   claim if succeeds { rules.starts_breaks_promptly(result.new) }
-  claim if succeeds { rules.leaves_time_for_stops(day, result.new) }
+  claim if succeeds {
+    rules.leaves_time_for_stops(day, result.new, result.last_calls)
+  }
+
+  // There are only last calls if they were asked for, and none takes a customer from someone who
+  // could have had her without it.
+  claim if succeeds { result.new.gives_last_calls == gives_last_calls }
+  claim if succeeds {
+    rules.needs_every_last_call(day, result.new, result.last_calls)
+  }
 
   // Every turn that differs has a cause.
   claim if succeeds { rules.has_every_parting(result) }
@@ -252,12 +264,7 @@ fn Desk.offer(edit self, day: Day, visit_id: Size, now: Minute) {
     none
   }
 
-  var offer = Offer.usual
-  var new_pick = if waits_in_new { @pick_by_new_book(day, visit_id, now, offer) } else { none }
-  if @replay.new.gives_last_calls and waits_in_new and new_pick is none and visit.leaves() == now {
-    offer = :last_call
-    new_pick = @pick_by_new_book(day, visit_id, now, offer)
-  }
+  (new_pick, offer) = if waits_in_new { @ask_new_book(day, visit_id, now) } else { (none, :usual) }
 
   if waits_in_old
       and waits_in_new
@@ -271,9 +278,32 @@ fn Desk.offer(edit self, day: Day, visit_id: Size, now: Minute) {
     proof is_owed_no_break(@replay.new.stations[technician], now)
     @replay.new.seat(visit_id, visit, technician, now)
     if offer is :last_call { @replay.last_calls.add(visit_id) }
+    proof fair_pick_keeps_rules(day, @replay, old @replay, visit_id, technician, now, offer)
   }
 
   proof the_past_stands(day, @replay.new, old @replay.new, now)
+}
+
+// Returns the new book's pick, and the last offer that it made.
+fn Desk.ask_new_book(self, day: Day, visit_id: Size, now: Minute) -> (Size?, Offer) {
+  proved require day.visits.get(visit_id) is some(visit) and rules.is_present(visit, now)
+  proved require has_seated_only_those_ahead(day, @replay.new, visit_id, now)
+  proved require @replay.is_sound(day, now) and @replay.has_no_ticket_after(now)
+  proved require @has_floor_at(day, now)
+  claim if result.0 is some(chosen) {
+    @on_floor.has(chosen)
+      and @replay.new.may_take(chosen, day.visits[visit_id], now, result.1)
+      and is_fair_pick(day, @replay.new, visit_id, chosen, now, result.1)
+  } else {
+    not rules.waits_needlessly(day, @replay.new, visit_id, now)
+  }
+
+  pick = @pick_by_new_book(day, visit_id, now, :usual)
+  if pick is none and @replay.new.gives_last_calls and day.visits[visit_id].leaves() == now {
+    return (@pick_by_new_book(day, visit_id, now, :last_call), :last_call)
+  }
+
+  (pick, :usual)
 }
 
 // Restates `whose_turn`'s claims in the terms of the whole day's rules.
@@ -285,15 +315,15 @@ fn Desk.pick_by_new_book(self, day: Day, visit_id: Size, now: Minute, offer: Off
   claim if result is some(chosen) {
     @on_floor.has(chosen)
       and @replay.new.may_take(chosen, day.visits[visit_id], now, offer)
-      and rules.has_fewest_turns(day, @replay.new, chosen, visit_id, now)
+      and rules.has_fewest_turns(day, @replay.new, chosen, visit_id, now, offer)
   } else {
-    every id in 0..day.technicians.size {
-      not rules.could_have_taken(day, @replay.new, id, visit_id, now)
+    rules.had_nobody(day, @replay.new, visit_id, now, offer) and every id in @on_floor {
+      not @replay.new.may_take(id, day.visits[visit_id], now, offer)
     }
   }
 
   visit = day.visits[visit_id]
-  proof nobody_is_overlooked(day, @replay, visit_id, now)
-  proof free_counts_are_final(@replay.new, visit, now)
+  proof nobody_is_overlooked(day, @replay, visit_id, now, offer)
+  proof free_counts_are_final(@replay.new, visit, now, offer)
   @replay.new.whose_turn(visit, @on_floor, now, offer)
 }

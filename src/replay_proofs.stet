@@ -10,8 +10,9 @@ spec fn Replay.is_sound(self, day: Day, now: Int) -> Bool {
     and rules.only_seats_suitably(day, @new)
     and rules.nobody_waits_needlessly(day, @new, now)
     and rules.leaves_time_for_appointments(day, @new)
-    and rules.leaves_time_for_stops(day, @new)
-    and rules.favors_fewest_turns(day, @new)
+    and rules.leaves_time_for_stops(day, @new, @last_calls)
+    and rules.favors_fewest_turns(day, @new, @last_calls)
+    and rules.needs_every_last_call(day, @new, @last_calls)
     and rules.has_every_parting(self)
     and expects_only_those_to_come(day, @new, now)
     and expects_all_those_to_come(day, @new, now + 1)
@@ -128,7 +129,9 @@ spec fn continues(day: Day, later: Salon, earlier: Salon, now: Int) -> Bool {
     }
   }
 
-  keeps_seatings and later.protect == earlier.protect and every id: Size {
+  keeps_options =
+    later.protect == earlier.protect and later.gives_last_calls == earlier.gives_last_calls
+  keeps_seatings and keeps_options and every id: Size {
     every minute in 0..=now {
       rules.halves_by(later, id, minute) == rules.halves_by(earlier, id, minute)
         and rules.was_on_break(later, id, minute) == rules.was_on_break(earlier, id, minute)
@@ -141,7 +144,7 @@ spec fn continues(day: Day, later: Salon, earlier: Salon, now: Int) -> Bool {
   }
 }
 
-// What happens afterward can't make a wait needless, or a pick unfair.
+// What happens afterward can't make a wait or a last call needless, or a pick unfair.
 proof fn the_past_stands(day: Day, later: Salon, earlier: Salon, now: Int) {
   require continues(day, later, earlier, now)
 
@@ -156,31 +159,88 @@ proof fn the_past_stands(day: Day, later: Salon, earlier: Salon, now: Int) {
   claim every visit_id in 0..day.visits.size {
     every minute in 0..=now {
       every id: Size {
-        if rules.has_fewest_turns(day, earlier, id, visit_id, minute) {
-          rules.has_fewest_turns(day, later, id, visit_id, minute)
+        every offer: Offer {
+          if rules.has_fewest_turns(day, earlier, id, visit_id, minute, offer) {
+            rules.has_fewest_turns(day, later, id, visit_id, minute, offer)
+          }
         }
+      }
+    }
+  }
+
+  claim every visit_id in 0..day.visits.size {
+    every minute in 0..=now {
+      if rules.had_nobody(day, earlier, visit_id, minute, :usual) {
+        rules.had_nobody(day, later, visit_id, minute, :usual)
       }
     }
   }
 }
 
 // `whose_turn` overlooks nobody who could take a customer by the day's own facts.
-proof fn nobody_is_overlooked(day: Day, replay: Replay, visit_id: Size, now: Minute) {
+proof fn nobody_is_overlooked(day: Day, replay: Replay, visit_id: Size, now: Minute, offer: Offer) {
   require visit_id < day.visits.size and has_seated_only_those_ahead(day, replay.new, visit_id, now)
   require replay.is_sound(day, now) and replay.has_no_ticket_after(now)
 
   claim every id in 0..day.technicians.size {
-    if rules.could_have_taken(day, replay.new, id, visit_id, now) {
-      replay.new.may_take(id, day.visits[visit_id], now, :usual)
+    if rules.could_have_taken(day, replay.new, id, visit_id, now, offer) {
+      replay.new.may_take(id, day.visits[visit_id], now, offer)
     }
   }
 }
 
 // The count of a technician who is free is all from customers that she has finished.
-proof fn free_counts_are_final(salon: Salon, visit: Visit, now: Minute) {
+proof fn free_counts_are_final(salon: Salon, visit: Visit, now: Minute, offer: Offer) {
   claim every id: Size {
-    if salon.may_take(id, visit, now, :usual) {
-      rules.halves_by(salon, id, now) == salon.halves(id)
+    if salon.may_take(id, visit, now, offer) { rules.halves_by(salon, id, now) == salon.halves(id) }
+  }
+}
+
+// Whether the day's rules would let this technician take this customer now.
+spec fn is_fair_pick(
+  day: Day,
+  salon: Salon,
+  visit_id: Size,
+  technician: Size,
+  now: Int,
+  offer: Offer,
+) -> Bool {
+  visit = day.visits.get(visit_id) else return false
+  end = now + visit.service.minutes
+  ready = rules.ready_again(day, salon.protect, technician, now, end)
+  rules.has_fewest_turns(day, salon, technician, visit_id, now, offer)
+    and (offer is :usual or rules.needed_last_call(day, salon, technician, visit_id, now))
+    and (visit.kind is :appointment(_)
+      or not (rules.overruns_stop(day, salon.protect, technician, now, end, offer)
+        or rules.is_booked_before(day, salon, technician, ready, now + 1)))
+}
+
+proof fn fair_pick_keeps_rules(
+  day: Day,
+  after: Replay,
+  before: Replay,
+  visit_id: Size,
+  technician: Size,
+  now: Minute,
+  offer: Offer,
+) {
+  require before.is_sound(day, now) and before.has_no_ticket_after(now)
+  require not before.new.has_seated(visit_id) and continues(day, after.new, before.new, now)
+  require is_fair_pick(day, before.new, visit_id, technician, now, offer)
+  require after.new.seating(visit_id) is some(seated)
+    and seated.technician == technician
+    and seated.ticket.start == now
+    and rules.offer_taken(after.last_calls, visit_id) == offer
+  require every id: Size {
+    if id != visit_id {
+      after.new.seating(id) == before.new.seating(id)
+        and after.last_calls.has(id) == before.last_calls.has(id)
     }
   }
+
+  claim rules.leaves_time_for_stops(day, after.new, after.last_calls)
+  claim rules.favors_fewest_turns(day, after.new, after.last_calls)
+  claim rules.needs_every_last_call(day, after.new, after.last_calls)
+
+  the_past_stands(day, after.new, before.new, now)
 }

@@ -4,7 +4,7 @@
 import ./day { Day, Minute, Minutes, Punch, Technician, Visit }
 import ./replay { Replay }
 import ./row { Ticket }
-import ./salon { Salon, after_change }
+import ./salon { Offer, Salon, after_change }
 import ./time_off { Break }
 
 // Whether her latest punch by this minute put her to work.
@@ -209,17 +209,20 @@ pub spec fn stop_after(day: Day, technician: Size, minute: Int) -> Int? {
   )
 }
 
-// Whether a service would run further past her stop than `--protect` allows.
+// Whether a service would run further past her stop than `--protect` allows. At a last call, a
+// break that ends with `back` is no limit.
 pub spec fn overruns_stop(
   day: Day,
   protect: Minutes?,
   technician: Size,
   start: Int,
   end: Int,
+  offer: Offer,
 ) -> Bool {
   protect is some(leeway)
     and stop_after(day, technician, start) is some(at)
     and end > day.punches[at].time + leeway
+    and (offer is :usual or break_length(day, at) is none)
 }
 
 // When a service would be over, along with her stop, if that's a break that it would move.
@@ -247,6 +250,7 @@ pub spec fn could_have_taken(
   technician: Size,
   visit_id: Size,
   minute: Int,
+  offer: Offer,
 ) -> Bool {
   visit = day.visits.get(visit_id) else return false
   end = minute + visit.service.minutes
@@ -256,16 +260,24 @@ pub spec fn could_have_taken(
     and not was_busy(day, salon, technician, minute, place_in_line(day, visit_id))
     and (visit.kind is :appointment(_)
       or not (is_booked_before(day, salon, technician, ready, minute)
-        or overruns_stop(day, salon.protect, technician, minute, end)))
+        or overruns_stop(day, salon.protect, technician, minute, end, offer)))
 }
 
-// Whether a customer waited through a minute in which some technician could have taken her.
+// Whether she gets a last call in this minute, if nobody can take her as usual.
+pub spec fn is_due_last_call(salon: Salon, visit: Visit, minute: Int) -> Bool {
+  salon.gives_last_calls and is_present(visit, minute) and not would_stay(visit, minute + 1)
+}
+
+// Whether a customer waited through a minute in which some technician could have taken her, or left
+// when a last call could have kept her.
 pub spec fn waits_needlessly(day: Day, salon: Salon, visit_id: Size, minute: Int) -> Bool {
   day.visits.get(visit_id) is some(visit)
     and is_present(visit, minute)
     and not was_seated_by(salon, visit_id, minute)
     and any technician in 0..day.technicians.size {
-      could_have_taken(day, salon, technician, visit_id, minute)
+      could_have_taken(day, salon, technician, visit_id, minute, :usual)
+        or (is_due_last_call(salon, visit, minute)
+          and could_have_taken(day, salon, technician, visit_id, minute, :last_call))
     }
 }
 
@@ -287,15 +299,20 @@ pub spec fn leaves_time_for_appointments(day: Day, salon: Salon) -> Bool {
   }
 }
 
-// Nor was one started who would run too far past her technician's stop, or move a break there into
-// an appointment.
-pub spec fn leaves_time_for_stops(day: Day, salon: Salon) -> Bool {
+pub spec fn offer_taken(last_calls: Set<Size>, visit_id: Size) -> Offer {
+  if last_calls.has(visit_id) { :last_call } else { :usual }
+}
+
+// No walk-in or request was started who would run too far past her technician's stop, or move a
+// break there into an appointment.
+pub spec fn leaves_time_for_stops(day: Day, salon: Salon, last_calls: Set<Size>) -> Bool {
   every visit_id, visit in day.visits {
     if salon.seating(visit_id) is some(seated) and visit.kind is not :appointment(_) {
       start = seated.ticket.start
       end = start + visit.service.minutes
       ready = ready_again(day, salon.protect, seated.technician, start, end)
-      not overruns_stop(day, salon.protect, seated.technician, start, end)
+      offer = offer_taken(last_calls, visit_id)
+      not overruns_stop(day, salon.protect, seated.technician, start, end, offer)
         and not is_booked_before(day, salon, seated.technician, ready, start + 1)
     }
   }
@@ -319,9 +336,10 @@ pub spec fn has_fewest_turns(
   technician: Size,
   visit_id: Size,
   minute: Int,
+  offer: Offer,
 ) -> Bool {
   every other in 0..day.technicians.size {
-    if could_have_taken(day, salon, other, visit_id, minute) {
+    if could_have_taken(day, salon, other, visit_id, minute, offer) {
       hers = halves_by(salon, technician, minute)
       theirs = halves_by(salon, other, minute)
       hers < theirs or (hers == theirs and clocked_in_first(day, technician, other))
@@ -329,10 +347,48 @@ pub spec fn has_fewest_turns(
   }
 }
 
-pub spec fn favors_fewest_turns(day: Day, salon: Salon) -> Bool {
+pub spec fn favors_fewest_turns(day: Day, salon: Salon, last_calls: Set<Size>) -> Bool {
   every visit_id in 0..day.visits.size {
     if salon.seating(visit_id) is some(seated) {
-      has_fewest_turns(day, salon, seated.technician, visit_id, seated.ticket.start)
+      offer = offer_taken(last_calls, visit_id)
+      has_fewest_turns(day, salon, seated.technician, visit_id, seated.ticket.start, offer)
+    }
+  }
+}
+
+pub spec fn had_nobody(day: Day, salon: Salon, visit_id: Size, minute: Int, offer: Offer) -> Bool {
+  every technician in 0..day.technicians.size {
+    not could_have_taken(day, salon, technician, visit_id, minute, offer)
+  }
+}
+
+// Whether a customer was about to leave, and nobody could have had her without a last call. The
+// technician who took her counts as busy with her, so it has to be her stop that was in the way.
+pub spec fn needed_last_call(
+  day: Day,
+  salon: Salon,
+  technician: Size,
+  visit_id: Size,
+  minute: Int,
+) -> Bool {
+  day.visits.get(visit_id) is some(visit)
+    and is_due_last_call(salon, visit, minute)
+    and had_nobody(day, salon, visit_id, minute, :usual)
+    and overruns_stop(
+      day,
+      salon.protect,
+      technician,
+      minute,
+      minute + visit.service.minutes,
+      :usual,
+    )
+}
+
+pub spec fn needs_every_last_call(day: Day, salon: Salon, last_calls: Set<Size>) -> Bool {
+  every visit_id: Size {
+    if last_calls.has(visit_id) {
+      salon.seating(visit_id) is some(seated)
+        and needed_last_call(day, salon, seated.technician, visit_id, seated.ticket.start)
     }
   }
 }

@@ -131,6 +131,7 @@ pub spec fn is_booked(day: Day, technician: Size, appointment: Appointment) -> B
 pub fn Salon.new(day: Day, protect: Minutes? = none, gives_last_calls: Bool = false) -> Salon {
   claim result.has_staff_of(day)
   claim result.protect == protect and result.has_time_off_of(day)
+  claim result.gives_last_calls == gives_last_calls
   claim every station in result.stations {
     every rest in station.time_off.breaks { rest.start == rest.due }
   }
