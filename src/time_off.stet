@@ -134,6 +134,8 @@ pub fn TimeOff.move_breaks(edit self, has_customer: Bool, now: Int) {
   spec until = earliest
   for at, edit rest in @breaks {
     invariant earliest == ready_at(@breaks, at, until)
+
+    // Each break so far has been put off just as far as it has to be.
     invariant every done in 0..at { is_put_off(@breaks, done, (old @breaks)[done], until, now) }
 
     if rest.start >= now { rest.start = max(rest.start, earliest) }
