@@ -6,6 +6,7 @@ Nail technicians earn by the customer, so it matters who gets the next walk-in. 
     tmp/main examples/saturday.txt               # the takings, and each differing turn
     tmp/main --sheet examples/saturday.txt       # every customer in both books, and the closing counts
     tmp/main --protect 10 examples/saturday.txt  # the new book honors time off; also with --sheet
+    tmp/main --protect 0 --last-call examples/saturday.txt  # and moves a break to keep a customer
 
 Keep the folder main.foreign beside the program, since it holds the Python. This is one turn from [the Saturday's report](examples/saturday-report.txt):
 
@@ -42,12 +43,28 @@ Left alone, both books will start a pedicure a minute before lunch. `--protect N
 - A break waits until her chair is empty and her earlier breaks are over, and keeps its length. She gets nobody until it ends. One that ends with `out`, or never, is a stop, but isn't moved, listed or counted.
 - If her stop is a break that the walk-in or request would move, that break also has to end by her next appointment.
 
-A turn that one of these changes is explained as an upcoming break, the end of a shift, a moved break or a break before an appointment:
+Only her first stop is looked at, at a last call too, and that can cost her. A walk-in can move her break past her `out`, so that she loses some or all of it: with `--protect 15`, a break from 17:30 to 17:55 and an `out` at 18:00, a service that ends at 17:45 costs her 10 minutes. A moved break can also push a later one into an appointment, which then starts late or is lost. And at a last call, the service itself can keep her more than N minutes past an `out` that follows the break.
+
+A turn that one of the three rules changes is explained as an upcoming break, the end of a shift, a moved break or a break before an appointment:
 
     Why:      Upcoming break.
               Starting at 11:25, Mai would finish at 12:10, and stops at 12:00.
 
 The report gains a TIME OFF table. *Break minutes lost* are the minutes of breaks, as that book times them, when she has a customer or is clocked out. *Minutes kept late* are those when she has a customer while clocked out. With `--sheet`, a last table has each break's times in both books.
+
+## A last call
+With `--protect`, a customer can walk out while a technician sits idle until lunch. `--last-call` moves the lunch instead. It works for the report and for `--sheet`, and exits with 2 without `--protect`. The old book is unchanged.
+
+- In the last minute that a customer will wait, she gets a *last call* if the new book has nobody for her. That's at her place in line, and with `waits 0 min`, it's the minute that she arrives.
+- She goes to the free, qualified technician with the fewest turns, with ties and counting as usual. A customer who asked for someone, or booked with her, still only goes to her.
+- A stop that's a break ending with `back` doesn't limit the service, whatever N is, and that break moves as usual. Any other stop still does, and a break that has begun isn't moved.
+- The service, with that break if it moves, still has to end by the technician's next appointment. If nobody fits, the customer leaves unserved.
+
+Where the report lists a customer who was seated this way, it marks the time:
+
+    New book: Mai at 11:45 (last call), $38.00
+
+The mark alone doesn't make a turn differ, and the sheet has no mark. If the books first part over her at her last call, a stop that didn't limit it isn't the explanation, and the next one that applies is given.
 
 ## A day's file
     # Services come before the technicians who do them, and those before the events.
@@ -78,7 +95,9 @@ The proofs start from the day as it was read, and end at the figures that the re
 - In the new book, no customer waits through a minute in which a technician who could have taken her sits idle, or takes someone from behind her in line. The line has appointments first and then walk-ins, each in order of arrival.
 - In the new book, a walk-in or a request only goes to someone who can finish before her next appointment. That's for the service that the customer came for, since a change in the chair may overrun.
 - In the new book, a customer never goes past a technician who could have taken her and has fewer turns, or as many and clocked in first. Ties rest on the check of Python's sheet too.
-- With `--protect`, "could have taken her" leaves out just those whom the three rules on time off rule out, and a walk-in or a request never goes to one of them.
+- With `--protect`, "could have taken her" leaves out just those whom the three rules on time off rule out, and a walk-in or a request never goes to one of them. At a last call, a break that ends with `back` doesn't limit the service, and all else is the same.
+- With `--last-call`, no customer leaves if, at her place in line in her last minute, a technician could have taken her by moving a break.
+- A customer is only seated at a last call with `--last-call`, in her last minute, and when nobody could have taken her without it.
 - With `--protect`, every break that ends with `back` has its full length in the new book, in one piece, with no customer and overlapping no other. It starts at its punch, or as her earlier break ends, or as a customer leaves who sat down before the punch. It may run past her `out`.
 - A technician's count in the new book is exactly the worth of her customers' services, so being passed over costs nothing.
 - Every turn that differs between the books has a cause on record.
@@ -87,9 +106,9 @@ The proofs start from the day as it was read, and end at the figures that the re
 - The new book picks the fewest turns among those who are free, qualified and can finish in time, and breaks a tie by the sheet's order. Each technician's list of appointments starts as just her own, and loses only the one who is seated or leaves.
 - Seating a customer adds to no other technician's count.
 - A change that's due is made if the technician does the new service. It moves her count by exactly the difference, and leaves her earlier customers and everyone else's count alone.
-- A cause is about the technician that one of the books picked. A knock-on names the customer who is in her chair in the other book, and an upcoming appointment is her very next one, and too soon. A moved break is one that she's on, a stop is her next one and too soon, and a break before an appointment would end after her next one. Where counts decide, they're the two picks' own.
+- A cause is about the technician that one of the books picked. A knock-on names the customer who is in her chair in the other book, and an upcoming appointment is her very next one, and too soon. A moved break is one that she's on, a stop is her next one, too soon and not one that the last call set aside, and a break before an appointment would end after her next one. Where counts decide, they're the two picks' own.
 - A customer's whole price goes to the technician who seated her. The amounts for each turn add up to the change in each technician's takings, and those for one turn to what the salon gains or loses by it.
 
 **Checked on every call**, since nothing is proved about Python: after each punch, its sheet has to have on the floor just those whom the punches put there, in the order that they first clocked in. The old book's pick has to be on the floor, free, qualified and wanted. Where an explanation shows counts, their parts have to lead from the old count to the new one, and the old book's pick has to have had fewer turns there, or as many and have clocked in first. Otherwise the command stops, and prints no report.
 
-**Only tested:** reading the file, which punches are refused, the old book's rules and the order in which it's offered customers, which rule each part of a count is put down to, and all the printing, including the amounts as text, the salon's totals, the WAITING and TIME OFF tables and the sheet's list of breaks. So are which explanation is given when several apply, and that `--protect` leaves the old book alone. Generated days and the Saturday are compared, with and without `--protect`, with a separate, plain model of both books, which also works out every line that the report and the sheet should have. A day of 10,000 customers and 60 technicians takes a few seconds.
+**Only tested:** reading the file, which punches are refused, the old book's rules and the order in which it's offered customers, which rule each part of a count is put down to, and all the printing, including the amounts as text, the salon's totals, the WAITING and TIME OFF tables, the mark on a last call and the sheet's list of breaks. So are which explanation is given when several apply, that `--last-call` needs `--protect`, and that both leave the old book alone. Generated days and the Saturday are compared, with and without each of them, with a separate, plain model of both books, which also works out every line that the report and the sheet should have. A day of 10,000 customers and 60 technicians takes a few seconds.

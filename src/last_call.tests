@@ -90,6 +90,15 @@ test "a last call only looks at her first stop, even if that's a break of no len
   ]) == ["Linh 11:45"]
 }
 
+test "so a break that a last call moves can push a later one into an appointment" {
+  expect with_last_calls([
+    lunch,
+    "13:00 break Linh\n13:10 back Linh",
+    "11:45 walk-in Ana: Acrylic, waits 0 min",
+    "13:30 appointment Zoe: Gel, with Linh",
+  ]) == ["Linh 11:45", "Linh 13:40"]
+}
+
 test "the mark alone doesn't make a turn differ" {
   day = opening_with([lunch, "11:45 walk-in Ana: Acrylic, waits 0 min"])
   turns = takings.turns(day, replay.play(day, 0, gives_last_calls: true))
