@@ -96,7 +96,7 @@ The proofs start from the day as it was read, and end at the figures that the re
 - In the new book, a walk-in or a request only goes to someone who can finish before her next appointment. That's for the service that the customer came for, since a change in the chair may overrun.
 - In the new book, a customer never goes past a technician who could have taken her and has fewer turns, or as many and clocked in first. Ties rest on the check of Python's sheet too.
 - With `--protect`, "could have taken her" leaves out just those whom the three rules on time off rule out, and a walk-in or a request never goes to one of them. At a last call, a break that ends with `back` doesn't limit the service, and all else is the same.
-- With `--last-call`, no customer leaves if, at her place in line in her last minute, a technician could have taken her by moving a break.
+- With `--last-call`, no customer leaves if, at her place in line in her last minute, a technician could have taken her by the rules of a last call.
 - A customer is only seated at a last call with `--last-call`, in her last minute, and when nobody could have taken her without it.
 - With `--protect`, every break that ends with `back` has its full length in the new book, in one piece, with no customer and overlapping no other. It starts at its punch, or as her earlier break ends, or as a customer leaves who sat down before the punch. It may run past her `out`.
 - A technician's count in the new book is exactly the worth of her customers' services, so being passed over costs nothing.
@@ -106,7 +106,7 @@ The proofs start from the day as it was read, and end at the figures that the re
 - The new book picks the fewest turns among those who are free, qualified and can finish in time, and breaks a tie by the sheet's order. Each technician's list of appointments starts as just her own, and loses only the one who is seated or leaves.
 - Seating a customer adds to no other technician's count.
 - A change that's due is made if the technician does the new service. It moves her count by exactly the difference, and leaves her earlier customers and everyone else's count alone.
-- A cause is about the technician that one of the books picked. A knock-on names the customer who is in her chair in the other book, and an upcoming appointment is her very next one, and too soon. A moved break is one that she's on, a stop is her next one, too soon and not one that the last call set aside, and a break before an appointment would end after her next one. Where counts decide, they're the two picks' own.
+- A cause is about the technician that one of the books picked. A knock-on names the customer who is in her chair in the other book, and an upcoming appointment is her very next one, and too soon. A moved break is one that she's on, a stop is her next one and too soon, and a break before an appointment would end after her next one. At a last call, that stop is never a break that ends with `back`. Where counts decide, they're the two picks' own.
 - A customer's whole price goes to the technician who seated her. The amounts for each turn add up to the change in each technician's takings, and those for one turn to what the salon gains or loses by it.
 
 **Checked on every call**, since nothing is proved about Python: after each punch, its sheet has to have on the floor just those whom the punches put there, in the order that they first clocked in. The old book's pick has to be on the floor, free, qualified and wanted. Where an explanation shows counts, their parts have to lead from the old count to the new one, and the old book's pick has to have had fewer turns there, or as many and have clocked in first. Otherwise the command stops, and prints no report.
