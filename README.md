@@ -86,29 +86,38 @@ The mark alone doesn't make a turn differ, and the sheet has no mark. If the boo
 Events may be in any order, and times are on the 24-hour clock. A customer leaves once she has waited as long as `waits` says, or else at the end of the day. A change is timed from when she sits down, and there may be several. Names can be typed in any case, and can't have a comma or a colon. Lines end with LF or CR LF.
 
 ## How sure it is
-The proofs start from the day as it was read, and end at the figures that the report is made from. They cover any day that's played to its end, and don't say that a day will be.
+The proofs start from the day and the options as they were read, and end at the figures that the report is made from. They cover any day that's played to its end, and don't rule out the command stopping with an error. [REVIEWS.md](REVIEWS.md) has cases in which the rules hold and someone still loses out.
+
+**Checked on every call.** Nothing is proved about the Python book, so its answers are checked. If one fails, the command stops and prints no report. What's proved below about attendance, ties and the old book's picks rests on these checks.
+- After each punch, Python has to list as working just those whom the punches say are, in the order that they first clocked in.
+- The old book's pick has to be working, free and qualified, and the one that the customer asked for or booked, if any.
+- Where an explanation shows counts, their parts have to lead from the old count to the new one. In the old book, its own pick has to have had fewer turns than the new book's pick, or as many and have clocked in first.
 
 **Proved of the whole day** (src/rules.stet has the exact terms)
-- In both books, a customer is only seated while she's there, with someone who does the service that she came for, and with the one that she asked for or booked, if any. Nobody has two customers at once, and no customer is seated twice.
-- In both books, a customer is timed and charged for the service that she came for, or else for the latest change that came due while she was in the chair and that her technician does.
-- In both books, nobody is given a customer on a break or while clocked out. That rests on the check of Python's sheet, below.
-- In the new book, no customer waits through a minute in which a technician who could have taken her sits idle, or takes someone from behind her in line. The line has appointments first and then walk-ins, each in order of arrival.
-- In the new book, a walk-in or a request only goes to someone who can finish before her next appointment. That's for the service that the customer came for, since a change in the chair may overrun.
-- In the new book, a customer never goes past a technician who could have taken her and has fewer turns, or as many and clocked in first. Ties rest on the check of Python's sheet too.
-- With `--protect`, "could have taken her" leaves out just those whom the three rules on time off rule out, and a walk-in or a request never goes to one of them. At a last call, a break that ends with `back` doesn't limit the service, and all else is the same.
-- With `--last-call`, no customer leaves if, at her place in line in her last minute, a technician could have taken her by the rules of a last call.
-- A customer is only seated at a last call with `--last-call`, in her last minute, and when nobody could have taken her without it.
-- With `--protect`, every break that ends with `back` has its full length in the new book, in one piece, with no customer and overlapping no other. It starts at its punch, or as her earlier break ends, or as a customer leaves who sat down before the punch. It may run past her `out`.
-- A technician's count in the new book is exactly the worth of her customers' services, so being passed over costs nothing.
+
+In both books:
+- A customer is only seated while she's there, with someone who does the service that she came for, and with the one that she asked for or booked, if any.
+- Nobody has two customers at once, or is given one on a break or while clocked out. No customer is seated twice.
+- A customer is timed and charged for the service that she came for, or else for the latest change that came due while she was in the chair and that her technician does.
 - Every turn that differs between the books has a cause on record.
 
-**Proved of each step**, for whatever it is given. That the replay gives it the right things is only tested, except as above.
-- The new book picks the fewest turns among those who are free, qualified and can finish in time, and breaks a tie by the sheet's order. Each technician's list of appointments starts as just her own, and loses only the one who is seated or leaves.
-- Seating a customer adds to no other technician's count.
-- A change that's due is made if the technician does the new service. It moves her count by exactly the difference, and leaves her earlier customers and everyone else's count alone.
-- A cause is about the technician that one of the books picked. A knock-on names the customer who is in her chair in the other book, and an upcoming appointment is her very next one, and too soon. A moved break is one that she's on, a stop is her next one and too soon, and a break before an appointment would end after her next one. At a last call, that stop is never a break that ends with `back`. Where counts decide, they're the two picks' own.
-- A customer's whole price goes to the technician who seated her. The amounts for each turn add up to the change in each technician's takings, and those for one turn to what the salon gains or loses by it.
+In the new book, a technician *could have taken* a customer if she was working, free, qualified and one that the customer would have. For a walk-in or a request, she also had to be able to finish by her next appointment and, with `--protect`, to meet the three rules under "Protecting time off", which a last call eases. All of this goes by the service that the customer came for, and by the technician's first stop alone.
+- A customer only goes to someone who could have taken her. Among those, it's the one with the fewest turns, and a tie goes to whoever first clocked in.
+- No customer waits while someone who could have taken her sits idle, or takes a customer from behind her in line. The line has appointments first and then walk-ins, each in order of arrival.
+- A technician's count is exactly the worth of her customers' services, so being passed over costs nothing.
+- With `--protect`, every break that ends with `back` is scheduled at its full length, in one piece, with no customer and overlapping no other. It's only put off for her earlier break, or for a customer who sat down before its punch. She can still lose it, since some or all of it may fall after her `out`.
+- With `--last-call`, no customer leaves if someone could have taken her at a last call, at her place in line in her last minute. She can still be lost to a break that has begun by then.
+- A customer is only seated at a last call with `--last-call`, in her last minute, and when nobody could have taken her without it.
 
-**Checked on every call**, since nothing is proved about Python: after each punch, its sheet has to have on the floor just those whom the punches put there, in the order that they first clocked in. The old book's pick has to be on the floor, free, qualified and wanted. Where an explanation shows counts, their parts have to lead from the old count to the new one, and the old book's pick has to have had fewer turns there, or as many and have clocked in first. Otherwise the command stops, and prints no report.
+**Proved of single steps.** That the replay gives each step the right things is only tested, except as above.
+- In the new book, seating a customer adds to no other technician's count. A change in the chair moves the technician's count by exactly the difference, and leaves her earlier customers and everyone else's count alone.
+- A cause is about a technician that one of the books picked. The customer in her chair, the moved break or the counts that it names are hers, with the old count as Python gave it. An appointment or a stop that it names is her next one, and comes too soon. At a last call, that stop is never a break that ends with `back`.
+- A customer's whole price goes to the technician who seated her. The amounts in the explanations add up to the change in each technician's takings, and those for one turn to what the salon gains or loses by it.
 
-**Only tested:** reading the file, which punches are refused, the old book's rules and the order in which it's offered customers, which rule each part of a count is put down to, and all the printing, including the amounts as text, the salon's totals, the WAITING and TIME OFF tables, the mark on a last call and the sheet's list of breaks. So are which explanation is given when several apply, that `--last-call` needs `--protect`, and that both leave the old book alone. Generated days and the Saturday are compared, with and without each of them, with a separate, plain model of both books, which also works out every line that the report and the sheet should have. A day of 10,000 customers and 60 technicians takes a few seconds.
+**Only tested**
+- Reading the file and the options, which punches are refused, and that two half turns are worth one full turn.
+- The old book's rules, the order in which it's offered customers, and that `--protect` and `--last-call` leave it alone.
+- Which explanation is given when several apply, and which rule each part of a count is put down to.
+- All the printing, including the amounts as text, the salon's totals, the WAITING and TIME OFF tables, the mark on a last call and the sheet's list of breaks.
+
+Generated days and the Saturday are compared, with and without those two options, with a separate, plain model of both books, which also works out every line that the report and the sheet should have. A day of 10,000 customers and 60 technicians usually takes a few seconds.
