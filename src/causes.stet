@@ -32,12 +32,46 @@ spec fn is_in_chair(salon: Salon, held: Seating, now: Int) -> Bool {
   salon.seating(held.ticket.visit) == held and now < held.ticket.end
 }
 
-// Whether these are her counts in the two books, and the gaps lead from one to the other.
-spec fn Counts.is_true(self, tallies: [Tally], new_salon: Salon) -> Bool {
-  tallies.get(@technician) is some(tally)
-    and @old == 2 * tally.turns
-    and new_salon.stations.get(@technician)?.row.halves == @new
+// Whether these are her counts in the two books, and the gaps lead from one to the other by things
+// that really happened to her.
+spec fn Counts.is_true(
+  self,
+  day: Day,
+  tallies: [Tally],
+  old_salon: Salon,
+  new_salon: Salon,
+) -> Bool {
+  tally = tallies.get(@technician) else return false
+  in_old = old_salon.stations.get(@technician) else return false
+  in_new = new_salon.stations.get(@technician) else return false
+  @old == 2 * tally.turns
+    and @new == in_new.row.halves
     and @old + @gaps.sum(gap => gap.halves) == @new
+    and every gap in @gaps {
+      played_a_part(gap.source, day, tally, in_old.row, in_new.row)
+    }
+}
+
+// Whether a book applied this rule to her, or for `earlier_turns`, whether she had other customers.
+spec fn played_a_part(source: Source, day: Day, tally: Tally, old_row: Row, new_row: Row) -> Bool {
+  match source {
+    :half_turns => tally.has_odd_half
+    :breaks => tally.missed_on_break > 0
+    :skills => tally.missed_unqualified > 0
+    :requests => any ticket in new_row.tickets {
+      day.visits.get(ticket.visit)?.kind is some(:request(_))
+    }
+    :appointments => any ticket in new_row.tickets {
+      day.visits.get(ticket.visit)?.kind is some(:appointment(_))
+    }
+    :changes => any ticket in new_row.tickets {
+      day.visits.get(ticket.visit) is some(visit)
+        and visit.kind is :ordinary
+        and visit.service.worth != ticket.service.worth
+    }
+    :earlier_turns =>
+      old_row.tickets.map(each => each.visit) != new_row.tickets.map(each => each.visit)
+  }
 }
 
 // Returns none if the books agree. The customer has to be waiting in both salons, and `offer` is
@@ -81,8 +115,8 @@ pub fn find(
       :counts(old_choice, new_choice) => old_pick is some(pick)
         and old_choice.technician == pick.technician
         and new_choice.technician == new_pick
-        and old_choice.is_true(pick.tallies, new_salon)
-        and new_choice.is_true(pick.tallies, new_salon)
+        and old_choice.is_true(day, pick.tallies, old_salon, new_salon)
+        and new_choice.is_true(day, pick.tallies, old_salon, new_salon)
     }
   }
 
@@ -141,7 +175,7 @@ fn counts(
   new_salon: Salon,
 ) -> Counts {
   claim if succeeds {
-    result.technician == technician and result.is_true(tallies, new_salon)
+    result.technician == technician and result.is_true(day, tallies, old_salon, new_salon)
   }
 
   tally = tallies[technician]

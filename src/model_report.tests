@@ -266,9 +266,12 @@ fn Books.by_counts(self, now: Int, old_pick: Int, new_pick: Int) -> List<Text> {
 
 // How many more halves the new book counts for her than the old, for each reason.
 fn Books.gaps(self, technician: Int) -> List<(Text, Int)> {
-  hers = @old.jobs.filter(job => job.technician == technician)
+  hers = @new.jobs.filter(job => job.technician == technician)
   walk_ins = hers.filter(job => @day.visits[job.visit].kind is :ordinary)
-  as_written = walk_ins.sum(job => @day.visits[job.visit].service.worth.halves)
+  came_for = walk_ins.sum(job => @day.visits[job.visit].service.worth.halves)
+  as_written = @old.jobs
+    .filter(job => job.technician == technician and @day.visits[job.visit].kind is :ordinary)
+    .sum(job => @day.visits[job.visit].service.worth.halves)
   missed = @old.missed.filter(miss => miss.technician == technician)
   [
     ("half turns", as_written % 2),
@@ -276,8 +279,8 @@ fn Books.gaps(self, technician: Int) -> List<(Text, Int)> {
     ("appointments", worth(hers.filter(job => @day.visits[job.visit].kind is :appointment(_)))),
     ("passed over on a break", -2 * missed.count(miss => miss.on_break)),
     ("passed over for a skill", -2 * missed.count(miss => not miss.on_break)),
-    ("changes in the chair", worth(walk_ins) - as_written),
-    ("earlier differences", @new.halves(technician) - worth(hers)),
+    ("changes in the chair", worth(walk_ins) - came_for),
+    ("earlier differences", came_for - as_written),
   ]
 }
 
