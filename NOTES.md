@@ -16,6 +16,7 @@
 9. With `--last-call`, a customer isn't lost in her last minute just to keep a break on time when it could move.
 10. A last call never takes a customer from someone who could have had her in that minute without it.
 11. Only `--last-call` gives a last call, and it never changes the old book.
+12. A part of my count only names a rule that one of the books really applied to me, and the parts lead from my old count to my new one.
 
 ## Other rules
 - Finishing at the very minute of an appointment counts as finishing before it.

@@ -20,7 +20,7 @@ Keep the folder main.foreign beside the program, since it holds the Python. This
                 The old book's tie went to Linh, who clocked in first.
       Takings:  Linh -$38.00, Rosa +$38.00
 
-Each book runs the whole day by itself, so one different turn leads to others. A *knock-on* names the customer who kept a technician busy in just one book. In a count, *earlier differences* is the part that comes from having had different customers.
+Each book runs the whole day by itself, so one different turn leads to others. A *knock-on* names the customer who kept a technician busy in just one book. In a technician's count, *requests*, *appointments* and *changes in the chair* are what the new book has counted for her so far, and a change to a request or an appointment stays under that heading. *Earlier differences* is the worth of her ordinary walk-ins, by the services that they came for, in the new book less the old.
 
 It exits with 1 for a mistake in the day, 2 for a wrong option or a file that can't be read, 3 if output was lost, and 4 if the Python book's answer fails one of the checks below. A closed pipe ends it quietly with 141. A fault in the program exits with 101, and so does Python raising an exception or giving a value of the wrong kind, such as a negative count.
 
@@ -112,12 +112,13 @@ In the new book, a technician *could have taken* a customer if she was working, 
 **Proved of single steps.** That the replay gives each step the right things is only tested, except as above.
 - In the new book, seating a customer adds to no other technician's count. A change in the chair moves the technician's count by exactly the difference, and leaves her earlier customers and everyone else's count alone.
 - A cause is about a technician that one of the books picked. The customer in her chair, the moved break or the counts that it names are hers, with the old count as Python gave it. An appointment or a stop that it names is her next one, and comes too soon. At a last call, that stop is never a break that ends with `back`.
+- A part of a count only names a rule that a book applied to her. The new book gave her a request, an appointment, or a walk-in whose change moved her count, or Python gave her an odd half or a lost turn. She only has earlier differences if her lists of customers differ between the books.
 - A customer's whole price goes to the technician who seated her. The amounts in the explanations add up to the change in each technician's takings, and those for one turn to what the salon gains or loses by it.
 
 **Only tested**
 - Reading the file and the options, which punches are refused, and that two half turns are worth one full turn.
 - The old book's rules, the order in which it's offered customers, and that `--protect` and `--last-call` leave it alone.
-- Which explanation is given when several apply, and which rule each part of a count is put down to.
+- Which explanation is given when several apply, and the size of each part of a count.
 - All the printing, including the amounts as text, the salon's totals, the WAITING and TIME OFF tables, the mark on a last call and the sheet's list of breaks.
 
 Generated days and the Saturday are compared, with and without those two options, with a separate, plain model of both books, which also works out every line that the report and the sheet should have. A day of 10,000 customers and 60 technicians usually takes a few seconds.

@@ -31,12 +31,11 @@ IN DIFFERENT HANDS
 #14 Maya, 13:00 walk-in, Pedicure
   Old book: Linh at 13:00, $38.00
   New book: Kim at 13:00, $38.00
-  Why:      Turn counts at 13:00: appointments, passed over on a break, changes in the chair.
+  Why:      Turn counts at 13:00: appointments, passed over on a break.
             Linh had 2 in the old book and 1½ in the new.
               +1 appointments
               -1 passed over for a skill
-              +½ changes in the chair
-              -1 earlier differences
+              -½ earlier differences
             Kim had 2 in the old book and 1 in the new.
               -1 passed over on a break
             The old book's tie went to Linh, who clocked in first.
@@ -52,11 +51,12 @@ IN DIFFERENT HANDS
 #18 Priya, 13:50 walk-in, Pedicure
   Old book: Rosa at 13:50, $38.00
   New book: Kim at 13:50, $38.00
-  Why:      Turn counts at 13:50: passed over on a break, earlier differences.
+  Why:      Turn counts at 13:50: passed over on a break, changes in the chair.
             Rosa had 2 in the old book and 2½ in the new.
               +½ half turns
               -1 passed over for a skill
-              +1 earlier differences
+              +½ changes in the chair
+              +½ earlier differences
             Kim had 2 in the old book and 2 in the new.
               +½ half turns
               -1 passed over on a break
@@ -85,25 +85,30 @@ IN DIFFERENT HANDS
             Mai had 4 in the old book and 4½ in the new.
               +1 appointments
               -1 passed over for a skill
-              +½ earlier differences
+              -½ changes in the chair
+              +1 earlier differences
             Rosa had 4 in the old book and 2½ in the new.
               +½ half turns
               -2 passed over for a skill
+              +½ changes in the chair
+              -½ earlier differences
             The old book's tie went to Mai, who clocked in first.
   Takings:  Mai -$14.00, Rosa +$14.00
 
 #22 Tess, 14:55 walk-in, Pedicure
   Old book: Mai at 14:55, $38.00
   New book: Rosa at 14:55, $38.00
-  Why:      Turn counts at 14:55: appointments, passed over for a skill.
+  Why:      Turn counts at 14:55: appointments, passed over for a skill, earlier differences.
             Mai had 4 in the old book and 4½ in the new.
               +½ half turns
               +1 appointments
               -1 passed over for a skill
+              -½ changes in the chair
+              +½ earlier differences
             Rosa had 4 in the old book and 3 in the new.
               +½ half turns
               -2 passed over for a skill
-              +½ earlier differences
+              +½ changes in the chair
             The old book's tie went to Mai, who clocked in first.
   Takings:  Mai -$38.00, Rosa +$38.00
 
@@ -114,13 +119,13 @@ IN DIFFERENT HANDS
             Rosa had 4 in the old book and 4 in the new.
               +½ half turns
               -2 passed over for a skill
-              +1½ earlier differences
+              +½ changes in the chair
+              +1 earlier differences
             Kim had 4 in the old book and 3 in the new.
               +½ half turns
               -1 passed over on a break
               -1 passed over for a skill
-              -½ changes in the chair
-              +1 earlier differences
+              +½ earlier differences
             The old book's tie went to Rosa, who clocked in first.
   Takings:  Rosa -$38.00, Kim +$38.00
 
@@ -141,20 +146,18 @@ IN DIFFERENT HANDS
 #30 Zoe, 17:35 walk-in, Pedicure
   Old book: Linh at 17:35, $38.00
   New book: Kim at 17:35, $38.00
-  Why:      Turn counts at 17:35: requests, appointments, passed over on a break, changes in the chair.
+  Why:      Turn counts at 17:35: requests, appointments, passed over on a break.
             Linh had 3 in the old book and 4½ in the new.
               +½ half turns
               +1 requests
               +2 appointments
               -1 passed over for a skill
-              +½ changes in the chair
-              -1½ earlier differences
+              -1 earlier differences
             Kim had 5 in the old book and 4 in the new.
               +½ half turns
               -1 passed over on a break
               -1 passed over for a skill
-              -½ changes in the chair
-              +1 earlier differences
+              +½ earlier differences
   Takings:  Linh -$38.00, Kim +$38.00
 
 SAME TECHNICIAN, DIFFERENT TIME

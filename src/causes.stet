@@ -180,33 +180,43 @@ fn counts(
 
   tally = tallies[technician]
   old_row = old_salon.stations[technician].row
-  new_halves = new_salon.halves(technician)
+  new_row = new_salon.stations[technician].row
   gaps = Source.all
-    .map(source => Gap { source, halves: gap_from(source, day, tally, old_row, new_halves) })
+    .map(source => Gap { source, halves: gap_from(source, day, tally, old_row, new_row) })
     .filter(gap => gap.halves != 0)
-  if 2 * tally.turns + gaps.sum(gap => gap.halves) != new_halves {
+  if 2 * tally.turns + gaps.sum(gap => gap.halves) != new_row.halves {
     fail WrongAnswer { message: "its count for {day.name_of(technician)} doesn't add up" }
   }
 
-  Counts { technician, old: 2 * tally.turns, new: new_halves, gaps }
+  Counts { technician, old: 2 * tally.turns, new: new_row.halves, gaps }
 }
 
-// The rules' gaps recount the old salon's work by the new rules. What's left after those comes from
-// her having had different customers in the two salons.
-fn gap_from(source: Source, day: Day, tally: Tally, old_row: Row, new_halves: Int) -> Int {
+// A rule's gap is what one book counted for her and the other never would. Both count ordinary
+// walk-ins, so a gap there comes from her having had different ones.
+fn gap_from(source: Source, day: Day, tally: Tally, old_row: Row, new_row: Row) -> Int {
+  claim result == 0 or played_a_part(source, day, tally, old_row, new_row)
+
   match source {
     :half_turns => if tally.has_odd_half { 1 } else { 0 }
     :breaks => -2 * tally.missed_on_break
     :skills => -2 * tally.missed_unqualified
-    :requests | :appointments | :changes => old_row.tickets.sum(ticket => {
+    :requests | :appointments | :changes => new_row.tickets.sum(ticket => {
       unwritten = unwritten_work(day.visits[ticket.visit], ticket)
       if unwritten.source == source { unwritten.halves } else { 0 }
     })
-    :earlier_turns => new_halves - old_row.halves
+    :earlier_turns => walk_in_halves(day, new_row) - walk_in_halves(day, old_row)
   }
 }
 
-// The part of a ticket that the old book never wrote down.
+// The worth of her ordinary walk-ins, by the services that they came for.
+fn walk_in_halves(day: Day, row: Row) -> Int {
+  row.tickets.sum(ticket => {
+    visit = day.visits[ticket.visit]
+    if visit.kind is :ordinary { visit.service.worth.halves } else { 0 }
+  })
+}
+
+// The part of a ticket that the old book wouldn't write down.
 fn unwritten_work(visit: Visit, ticket: Ticket) -> Gap {
   halves = ticket.service.worth.halves
   match visit.kind {
