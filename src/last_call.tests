@@ -82,21 +82,29 @@ test "a last call, and the break that it moves, have to end by her next appointm
   ]) == [seated, "Linh {booked}"]
 }
 
-test "a last call only looks at her first stop, even if that's a break of no length" {
+test "a break that a last call moves has to end by her out, even if it has no length" {
+  (back, out, seated) = each(
+    ("12:30", "12:35", "nobody"),
+    ("12:30", "13:29", "nobody"),
+    ("12:30", "13:30", "Linh 11:45"),
+    ("12:00", "12:35", "nobody"),
+    ("12:00", "12:59", "nobody"),
+    ("12:00", "13:00", "Linh 11:45"),
+  )
   expect with_last_calls([
-    each(lunch, "12:00 break Linh\n12:00 back Linh"),
-    "12:35 out Linh",
+    "12:00 break Linh\n{back} back Linh\n{out} out Linh",
     "11:45 walk-in Ana: Acrylic, waits 0 min",
-  ]) == ["Linh 11:45"]
+  ]) == [seated]
 }
 
-test "so a break that a last call moves can push a later one into an appointment" {
+test "a later break that a last call pushes has to end by her next appointment" {
+  (booked, seated) = each(("13:30", "nobody"), ("13:39", "nobody"), ("13:40", "Linh 11:45"))
   expect with_last_calls([
     lunch,
     "13:00 break Linh\n13:10 back Linh",
     "11:45 walk-in Ana: Acrylic, waits 0 min",
-    "13:30 appointment Zoe: Gel, with Linh",
-  ]) == ["Linh 11:45", "Linh 13:40"]
+    "{booked} appointment Zoe: Gel, with Linh",
+  ]) == [seated, "Linh {booked}"]
 }
 
 test "the mark alone doesn't make a turn differ" {

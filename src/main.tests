@@ -707,7 +707,7 @@ test "a last call doesn't run past a stop that can't move" with scenarios {
   expect_printed("--protect 10 --last-call", events, printed, after: mai_and_her_services)
 }
 
-test "a last call can move a break past clocking out" with scenarios {
+test "a last call doesn't move a break past clocking out" with scenarios {
   events = """
     09:00 in Mai
     17:00 break Mai
@@ -716,34 +716,34 @@ test "a last call can move a break past clocking out" with scenarios {
     16:25 walk-in Ana: Pedicure, waits 20 min
     """
   printed = """
-    1 customer: 0 the same in both books, 0 in different hands, 1 only at a different time.
+    1 customer: 0 the same in both books, 1 in different hands, 0 only at a different time.
 
     TAKINGS
 
-               Old book  New book  Change
-    Mai          $38.00    $38.00   $0.00
-    The salon    $38.00    $38.00   $0.00
+               Old book  New book   Change
+    Mai          $38.00     $0.00  -$38.00
+    The salon    $38.00     $0.00  -$38.00
 
     WAITING
 
                                Old book  New book
-    Customers not served              0         0
+    Customers not served              0         1
     Appointments started late         0         0
 
     TIME OFF
 
                         Old book  New book
-    Break minutes lost        10        10
+    Break minutes lost        10         0
     Minutes kept late          0         0
 
-    SAME TECHNICIAN, DIFFERENT TIME
+    IN DIFFERENT HANDS
 
     #1 Ana, 16:25 walk-in, Pedicure
       Old book: Mai at 16:25, $38.00
-      New book: Mai at 16:45 (last call), $38.00
+      New book: left unserved at 16:45
       Why:      Upcoming break.
                 Starting at 16:25, Mai would finish at 17:10, and stops at 17:00.
-      Takings:  no change
+      Takings:  Mai -$38.00, the salon -$38.00
 
     """
   expect_printed("--protect 0 --last-call", events, printed, after: mai_and_her_services)
@@ -881,4 +881,163 @@ test "a change is only in the count of the technician who had it in the new book
 
     """
   expect_printed("", events, printed, after: "")
+}
+
+const mai_with_acrylics = """
+  service Polish: 15 min, $12, half turn
+  service Pedicure: 45 min, $38, full turn
+  service Acrylic: 80 min, $65, full turn
+  technician Mai: Polish, Pedicure, Acrylic
+
+  """
+
+test "a last call doesn't cost her a break and keep her late" with scenarios {
+  events = """
+    09:00 in Mai
+    17:30 break Mai
+    17:45 back Mai
+    18:00 out Mai
+    17:29 walk-in Ana: Acrylic, waits 0 min
+    """
+  printed = """
+    1 customer: 0 the same in both books, 1 in different hands, 0 only at a different time.
+
+    TAKINGS
+
+               Old book  New book   Change
+    Mai          $65.00     $0.00  -$65.00
+    The salon    $65.00     $0.00  -$65.00
+
+    WAITING
+
+                               Old book  New book
+    Customers not served              0         1
+    Appointments started late         0         0
+
+    TIME OFF
+
+                        Old book  New book
+    Break minutes lost        15         0
+    Minutes kept late         49         0
+
+    IN DIFFERENT HANDS
+
+    #1 Ana, 17:29 walk-in, Acrylic
+      Old book: Mai at 17:29, $65.00
+      New book: left unserved at 17:29
+      Why:      Break before the end of a shift.
+                Starting at 17:29, Mai would be back at 19:04, and clocks out at 18:00.
+      Takings:  Mai -$65.00, the salon -$65.00
+
+    """
+  expect_printed("--protect 0 --last-call", events, printed, after: mai_with_acrylics)
+}
+
+test "a walk-in's moved break may end at the very minute of out, and an appointment's later"
+    with scenarios {
+  events = """
+    technician Kim: Polish, Pedicure, Acrylic
+    technician Rosa: Pedicure
+    09:00 in Mai
+    09:01 in Kim
+    09:02 in Rosa
+    17:30 break Mai
+    17:46 back Mai
+    18:00 out Mai
+    17:30 break Kim
+    17:45 back Kim
+    18:00 out Kim
+    17:30 break Rosa
+    17:45 back Rosa
+    18:00 out Rosa
+    17:00 walk-in Ana: Pedicure, waits 0 min
+    17:05 appointment Eve: Pedicure, with Rosa
+    """
+  printed = """
+    Customer  Came   For       Old book          New book
+    #1 Ana    17:00  Pedicure  17:00-17:45 Mai   17:00-17:45 Kim
+    #2 Eve    17:05  Pedicure  17:05-17:50 Rosa  17:05-17:50 Rosa
+
+    Turns  Old book  New book
+    Mai    1         0
+    Kim    0         1
+    Rosa   0         1
+
+    Breaks  Old book     New book
+    Mai     17:30-17:46  17:30-17:46
+    Kim     17:30-17:45  17:45-18:00
+    Rosa    17:30-17:45  17:50-18:05
+
+    """
+  expect_printed("--sheet --protect 15", events, printed, after: mai_with_acrylics)
+}
+
+test "a last call doesn't push a second break into an appointment" with scenarios {
+  events = """
+    09:00 in Mai
+    12:00 break Mai
+    12:30 back Mai
+    13:00 break Mai
+    13:15 back Mai
+    11:59 walk-in Ana: Pedicure, waits 0 min
+    13:15 appointment Eve: Acrylic, with Mai, waits 10 min
+    """
+  printed = """
+    2 customers: 1 the same in both books, 1 in different hands, 0 only at a different time.
+
+    TAKINGS
+
+               Old book  New book   Change
+    Mai         $103.00    $65.00  -$38.00
+    The salon   $103.00    $65.00  -$38.00
+
+    WAITING
+
+                               Old book  New book
+    Customers not served              0         1
+    Appointments started late         0         0
+
+    TIME OFF
+
+                        Old book  New book
+    Break minutes lost        30         0
+    Minutes kept late          0         0
+
+    IN DIFFERENT HANDS
+
+    #1 Ana, 11:59 walk-in, Pedicure
+      Old book: Mai at 11:59, $38.00
+      New book: left unserved at 11:59
+      Why:      Break before an appointment.
+                Starting at 11:59, Mai would be back at 13:29, and #2 Eve is booked for 13:15.
+      Takings:  Mai -$38.00, the salon -$38.00
+
+    """
+  expect_printed("--protect 0 --last-call", events, printed, after: mai_with_acrylics)
+}
+
+test "a moved break that ends at the next one's punch doesn't push it" with scenarios {
+  events = """
+    09:00 in Mai
+    12:00 break Mai
+    12:30 back Mai
+    13:00 break Mai
+    13:15 back Mai
+    11:45 walk-in Ana: Pedicure, waits 0 min
+    13:10 appointment Eve: Acrylic, with Mai, waits 10 min
+    """
+  printed = """
+    Customer  Came   For       Old book         New book
+    #1 Ana    11:45  Pedicure  11:45-12:30 Mai  11:45-12:30 Mai
+    #2 Eve    13:10  Acrylic   13:15-14:35 Mai  13:15-14:35 Mai
+
+    Turns  Old book  New book
+    Mai    1         2
+
+    Breaks  Old book     New book
+    Mai     12:00-12:30  12:30-13:00
+    Mai     13:00-13:15  13:00-13:15
+
+    """
+  expect_printed("--sheet --protect 0 --last-call", events, printed, after: mai_with_acrylics)
 }
