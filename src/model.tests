@@ -131,7 +131,8 @@ fn Model.try_to_seat(edit self, id: Int, now: Int) {
     if @protect is not none and @rest_at(technician, now) is not none { continue }
     if @stop_in_the_way(technician, id, now) is not none { continue }
     if @back_from_moved_break(technician, id, now) is some(back)
-        and @appointment_before(technician, back, now) is not none {
+        and (@appointment_before(technician, back, now) is not none
+          or @out_before(technician, back, now) is not none) {
       continue
     }
 
@@ -187,13 +188,28 @@ pub fn Model.stop_in_the_way(self, technician: Int, id: Int, now: Int) -> Punch?
   if now + visit.service.minutes - punch.time > allowed { punch } else { none }
 }
 
-// Returns when her break would end, if it's her stop and this walk-in or request would move it.
+// Times all her breaks to come as if she took this walk-in or request, and returns the end of the
+// last that would start late.
 pub fn Model.back_from_moved_break(self, technician: Int, id: Int, now: Int) -> Int? {
   visit = @day.visits[id]
   if @protect is none or visit.kind is :appointment(_) { return none }
-  at = try @stop(technician, now)
-  start = max(@day.punches[at].time, now + visit.service.minutes)
-  if start == @day.punches[at].time { none } else { start + try @break_length(at) }
+  var free_at = now + visit.service.minutes, late_ends = List<Int>()
+  for at, punch in @day.punches {
+    if punch.technician != technician or punch.time <= now { continue }
+    length = @break_length(at) else continue
+    start = max(punch.time, free_at)
+    free_at = start + length
+    if start != punch.time { late_ends.push(free_at) }
+  }
+
+  late_ends.max()
+}
+
+// Returns the time of her next `out`, if that's before `end`.
+pub fn Model.out_before(self, technician: Int, end: Int, now: Int) -> Int? {
+  @day.punches.first_where(
+    punch => punch.technician == technician and punch.kind is :clock_out and now < punch.time < end
+  )?.time
 }
 
 pub fn Model.halves(self, technician: Int) -> Int {

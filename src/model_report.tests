@@ -214,6 +214,15 @@ fn Books.why(self, id: Int) -> List<Text> {
           + "and {@customer(next)} is booked for {time(@day.visits[next].arrives)}.",
       ]
     }
+
+    if then.new.back_from_moved_break(technician, id, now) is some(back)
+        and then.new.out_before(technician, back, now) is some(out) {
+      return [
+        "Why: Break before the end of a shift.",
+        "Starting at {time(now)}, {@name(technician)} would be back at {time(back)}, "
+          + "and clocks out at {time(out)}.",
+      ]
+    }
   }
 
   winner = new_pick else panic("the new book could have used the old book's pick")

@@ -73,6 +73,9 @@ pub fn play(day: Day, protect: Minutes? = none, gives_last_calls: Bool = false) 
     rules.leaves_time_for_stops(day, result.new, result.last_calls)
   }
 
+  // So no walk-in or request costs me part of a break, or moves one into an appointment.
+  claim if succeeds { rules.moves_no_break_too_far(day, result.new) }
+
   // There are only last calls if they were asked for, and none takes a customer from someone who
   // could have had her without it.
   claim if succeeds { result.new.gives_last_calls == gives_last_calls }

@@ -4,7 +4,7 @@
 import ./day { Day, Minute, Minutes, Punch, Technician, Visit }
 import ./replay { Replay }
 import ./row { Ticket }
-import ./salon { Offer, Salon, after_change }
+import ./salon { Offer, Salon, Station, after_change }
 import ./time_off { Break }
 
 // Whether her latest punch by this minute put her to work.
@@ -200,6 +200,13 @@ pub spec fn was_on_break(salon: Salon, technician: Size, minute: Int) -> Bool {
     and any rest in station.time_off.breaks { rest.start <= minute < rest.start + rest.minutes }
 }
 
+// Whether she has an `out` after this minute and before `end`.
+pub spec fn clocks_out_before(day: Day, technician: Size, end: Int, minute: Int) -> Bool {
+  any punch in day.punches {
+    punch.technician == technician and punch.kind is :clock_out and minute < punch.time < end
+  }
+}
+
 // The position of her first `break` or `out` after this minute.
 pub spec fn stop_after(day: Day, technician: Size, minute: Int) -> Int? {
   day.punches.find_where(
@@ -314,6 +321,32 @@ pub spec fn leaves_time_for_stops(day: Day, salon: Salon, last_calls: Set<Size>)
       offer = offer_taken(last_calls, visit_id)
       not overruns_stop(day, salon.protect, seated.technician, start, end, offer)
         and not is_booked_before(day, salon, seated.technician, ready, start + 1)
+    }
+  }
+}
+
+// A break that starts late is put down to the last customer who sat down before its punch.
+pub spec fn was_moved_for(station: Station, rest: Break, ticket: Ticket) -> Bool {
+  ticket.start < rest.due < rest.start
+    and every other in station.row.tickets { not ticket.start < other.start < rest.due }
+}
+
+// A break that was moved for a walk-in or a request is over by my next appointment and my next
+// `out`, unless she stayed longer than the service that she came for. This goes by the breaks as
+// they were finally timed, and not by what the book expected when it seated her.
+pub spec fn moves_no_break_too_far(day: Day, salon: Salon) -> Bool {
+  every visit_id, visit in day.visits {
+    if salon.seating(visit_id) is some(seated)
+        and visit.kind is not :appointment(_)
+        and seated.ticket.end <= seated.ticket.start + visit.service.minutes {
+      station = salon.stations[seated.technician]
+      every rest in station.time_off.breaks {
+        if was_moved_for(station, rest, seated.ticket) {
+          back = rest.start + rest.minutes
+          not clocks_out_before(day, seated.technician, back, seated.ticket.start)
+            and not is_booked_before(day, salon, seated.technician, back, seated.ticket.start + 1)
+        }
+      }
     }
   }
 }

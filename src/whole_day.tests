@@ -15,7 +15,7 @@ import ./takings
 const saturday: [u8] = embed "../examples/saturday.txt"
 
 // A busy day. Most times are multiples of five, so that ties and exact fits are common.
-fn random_day(seed: u64, hours: Int = 3) -> Day {
+fn random_day(seed: u64, hours: Int = 3, stops_within: Int = 150) -> Day {
   var rng = random.new(seed)
   opens = [0, 9 * 60, (24 - hours) * 60][rng.below(3)]
   var lines: List<Text> = [staff, "technician Kim: Polish, Acrylic", "technician Rosa: Polish, Gel"]
@@ -23,7 +23,7 @@ fn random_day(seed: u64, hours: Int = 3) -> Day {
     var time = opens + 5 * rng.below(6), word = "in"
     while time < opens + 60 * hours {
       lines.push("{clock(time)} {word} {name}")
-      time += 5 * rng.below(if word is "in" | "back" { 30 } else { 8 })
+      time += 5 * rng.below(if word is "in" | "back" { stops_within / 5 } else { 8 })
       word = match word {
         "out" => "in"
         _ if rng.below(5) == 0 => "out"
@@ -177,6 +177,30 @@ test "the Saturday agrees with the model when there are last calls" {
 test "any day agrees with the model when there are last calls" (seed: u64, choice: u8) {
   set_time_limit(120s)
   check_against_model(random_day(seed, hours: 10), leeway(choice), gives_last_calls: true)
+}
+
+test "any day agrees with the model when her stops are close, so that breaks push each other" (
+  seed: u64,
+  choice: u8,
+) {
+  set_time_limit(120s)
+  day = random_day(seed, hours: 5, stops_within: 40)
+  check_against_model(day, 60)
+  check_against_model(day, leeway(choice), gives_last_calls: true)
+}
+
+test "with only walk-ins and requests who don't change, nobody loses a minute of a break" (
+  seed: u64,
+  choice: u8,
+  gives_last_calls: Bool,
+) {
+  set_time_limit(120s)
+  drawn = random_day(seed, stops_within: 40)
+  visits =
+    drawn.visits.filter(visit => visit.kind is not :appointment(_) and visit.changes.is_empty())
+  day = Day(drawn.technicians, drawn.punches, visits)
+  played = replay.play(day, leeway(choice), gives_last_calls)
+  expect lost_time.of_salon(day, played)?.new.break_minutes == 0
 }
 
 test "under the new book, only a change in the chair lets a walk-in delay an appointment" (
