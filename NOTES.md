@@ -1,6 +1,7 @@
 # Notes
 
 ## Open questions
+- **Which `out` limits a break in her next shift?** The first after the customer would sit down, since the ticket says "her next `out`". Say that she's out at 12:00, in at 12:05 and due a break at 12:09. With `--protect 10`, she doesn't get a service that would end at 12:10, though she would without that break. The alternative is the `out` that follows the break.
 - **Should a last call give a customer to someone that she didn't ask for or book?** It doesn't. The ticket gives "any customer" to the fewest turns among "all the free technicians", but doesn't lift rule 5. So her last call is only with her own technician, and she leaves if that one doesn't fit, even while another is free.
 - **Should a last call come sooner if her wait runs out during the break?** It doesn't. With `--protect 0` and a break from 12:00 to 12:30, a 45-minute customer who comes at 11:25 is seated if she waits 34 minutes, but lost if she waits 35, since the break has begun (rule 4). The alternative is to seat her in the minute before it.
 
@@ -17,6 +18,7 @@
 10. A last call never takes a customer from someone who could have had her in that minute without it.
 11. Only `--last-call` gives a last call, and it never changes the old book.
 12. A part of my count only names a rule that one of the books really applied to me, and the parts lead from my old count to my new one.
+13. With `--protect`, the service that a walk-in or request came for never moves any break of mine past my next appointment or my `out`.
 
 ## Other rules
 - Finishing at the very minute of an appointment counts as finishing before it.
@@ -37,16 +39,16 @@
 - A price is at most $1,000,000, and a length of time is at most a day.
 
 With `--protect N`, where N is whole minutes from 0 to 1440:
-- A technician's stop is her first `break` or `out` after this minute. She only takes a walk-in or a request whose service would end at most N minutes after it. Appointments aren't limited, and her later stops aren't looked at.
+- A technician's stop is her first `break` or `out` after this minute. She only takes a walk-in or a request whose service would end at most N minutes after it. Appointments aren't limited, and that limit doesn't look at her later stops.
 - A break lasts as long as from `break` to `back`, even zero minutes. It starts at the first minute, from its punch on, when her chair is empty and her earlier breaks are over. That's settled after the minute's changes and punches, and before seating.
 - Until a break ends she gets nobody, not even an appointment, whatever she has punched since. She's free in the minute that it ends.
 - A break that ends with `out`, or never, is a stop, but isn't moved, listed or counted. An explanation calls it an upcoming break.
-- If her stop is a break that a walk-in or a request would move, the moved break has to end by her next appointment. A service that ends in the very minute of the punch doesn't move it.
-- Where the new book couldn't use the old book's pick, the explanation is the first that applies of a knock-on, a moved break, an upcoming appointment, her stop, and a break before an appointment.
-- A break can be moved past her `out`, or past midnight, and is still listed. Minutes after midnight count in TIME OFF, and someone who never punches `out` is never clocked out.
+- If a walk-in or a request would move a break, even one that isn't her stop, she has to be back from it, and from each later one that it would push, by her next appointment and her next `out`. A break that ends with `out` isn't pushed, but that `out` counts.
+- Where the new book couldn't use the old book's pick, the explanation is the first that applies of a knock-on, a moved break, an upcoming appointment, her stop, a break before an appointment, and a break before the end of a shift.
+- A break is still listed if it's moved past midnight, or if an appointment or a change in the chair moves it past her `out`. Minutes after midnight count in TIME OFF, and someone who never punches `out` is never clocked out.
 
 With `--last-call`, which needs `--protect`:
 - A customer in the last minute that she'll wait gets a last call if the new book has nobody for her. It comes at her place in line, before those behind her are offered.
-- At a last call, a stop that's a break ending with `back` doesn't limit the service, whatever N is. Every other rule holds, and her later stops still aren't looked at.
+- At a last call, a stop that's a break ending with `back` doesn't limit the service, whatever N is. The limit doesn't pass to her next stop, and every other rule holds.
 - If the books first part over her at her last call, whether or not it seats her, such a break is skipped in the order of explanations. If someone could take her as usual in that minute, there was no last call, and it isn't skipped.
 - The report marks the time of a customer who was seated at a last call. The mark alone doesn't make a turn differ, and the sheet has none.

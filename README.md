@@ -41,11 +41,11 @@ Left alone, both books will start a pedicure a minute before lunch. `--protect N
 
 - A technician only takes a walk-in or a request that would end at most N minutes after her *stop*, which is her next `break` or `out`. Appointments and changes in the chair aren't limited.
 - A break waits until her chair is empty and her earlier breaks are over, and keeps its length. She gets nobody until it ends. One that ends with `out`, or never, is a stop, but isn't moved, listed or counted.
-- If her stop is a break that the walk-in or request would move, that break also has to end by her next appointment.
+- If a walk-in or a request would move a break, she's *back* once that break ends, and every later one that it would push. Ending at the very minute of a punch pushes nothing. She has to be back by her next appointment and by her next `out`, whatever N is, and that very minute is in time. The limit of N minutes goes by her first stop alone.
 
-Only her first stop is looked at, at a last call too, and that can cost her. A walk-in can move her break past her `out`, so that she loses some or all of it: with `--protect 15`, a break from 17:30 to 17:55 and an `out` at 18:00, a service that ends at 17:45 costs her 10 minutes. A moved break can also push a later one into an appointment, which then starts late or is lost. And at a last call, the service itself can keep her more than N minutes past an `out` that follows the break.
+An appointment or a change in the chair can still move a break past her `out`, or into an appointment.
 
-A turn that one of the three rules changes is explained as an upcoming break, the end of a shift, a moved break or a break before an appointment:
+A turn that one of the three rules changes is explained as an upcoming break, the end of a shift, a moved break, a break before an appointment or a break before the end of a shift:
 
     Why:      Upcoming break.
               Starting at 11:25, Mai would finish at 12:10, and stops at 12:00.
@@ -58,7 +58,7 @@ With `--protect`, a customer can walk out while a technician sits idle until lun
 - In the last minute that a customer will wait, she gets a *last call* if the new book has nobody for her. That's at her place in line, and with `waits 0 min`, it's the minute that she arrives.
 - She goes to the free, qualified technician with the fewest turns, with ties and counting as usual. A customer who asked for someone, or booked with her, still only goes to her.
 - A stop that's a break ending with `back` doesn't limit the service, whatever N is, and that break moves as usual. Any other stop still does, and a break that has begun isn't moved.
-- The service, with that break if it moves, still has to end by the technician's next appointment. If nobody fits, the customer leaves unserved.
+- The service still has to end by the technician's next appointment. If it moves a break, she has to be back by then, and by her next `out`. If nobody fits, the customer leaves unserved.
 
 Where the report lists a customer who was seated this way, it marks the time:
 
@@ -101,17 +101,18 @@ In both books:
 - A customer is timed and charged for the service that she came for, or else for the latest change that came due while she was in the chair and that her technician does.
 - Every turn that differs between the books has a cause on record.
 
-In the new book, a technician *could have taken* a customer if she was working, free, qualified and one that the customer would have. For a walk-in or a request, she also had to be able to finish by her next appointment and, with `--protect`, to meet the three rules under "Protecting time off", which a last call eases. All of this goes by the service that the customer came for, and by the technician's first stop alone.
+In the new book, a technician *could have taken* a customer if she was working, free, qualified and one that the customer would have. For a walk-in or a request, she also had to be able to finish by her next appointment and, with `--protect`, to meet the three rules under "Protecting time off", which a last call eases. All of this goes by the service that the customer came for.
 - A customer only goes to someone who could have taken her. Among those, it's the one with the fewest turns, and a tie goes to whoever first clocked in.
 - No customer waits while someone who could have taken her sits idle, or takes a customer from behind her in line. The line has appointments first and then walk-ins, each in order of arrival.
 - A technician's count is exactly the worth of her customers' services, so being passed over costs nothing.
-- With `--protect`, every break that ends with `back` is scheduled at its full length, in one piece, with no customer and overlapping no other. It's only put off for her earlier break, or for a customer who sat down before its punch. She can still lose it, since some or all of it may fall after her `out`.
+- With `--protect`, every break that ends with `back` is scheduled at its full length, in one piece, with no customer and overlapping no other. It's only put off for her earlier break, or for a customer who sat down before its punch.
+- A break that's moved or pushed for a walk-in or a request is over by the technician's next appointment and her next `out`, unless a change in the chair made the service longer.
 - With `--last-call`, no customer leaves if someone could have taken her at a last call, at her place in line in her last minute. She can still be lost to a break that has begun by then.
 - A customer is only seated at a last call with `--last-call`, in her last minute, and when nobody could have taken her without it.
 
 **Proved of single steps.** That the replay gives each step the right things is only tested, except as above.
 - In the new book, seating a customer adds to no other technician's count. A change in the chair moves the technician's count by exactly the difference, and leaves her earlier customers and everyone else's count alone.
-- A cause is about a technician that one of the books picked. The customer in her chair, the moved break or the counts that it names are hers, with the old count as Python gave it. An appointment or a stop that it names is her next one, and comes too soon. At a last call, that stop is never a break that ends with `back`.
+- A cause is about a technician that one of the books picked. The customer in her chair, the moved break or the counts that it names are hers, with the old count as Python gave it. An appointment, a stop or an `out` that it names is her next one, and comes too soon. At a last call, that stop is never a break that ends with `back`.
 - A part of a count only names a rule that a book applied to her. The new book gave her a request, an appointment, or a walk-in whose change moved her count, or Python gave her an odd half or a lost turn. She only has earlier differences if her lists of customers differ between the books.
 - A customer's whole price goes to the technician who seated her. The amounts in the explanations add up to the change in each technician's takings, and those for one turn to what the salon gains or loses by it.
 

@@ -50,3 +50,66 @@ proof fn is_owed_no_break(station: Station, now: Int) {
 
   claim every rest in station.time_off.breaks { now < rest.due or rest.start + rest.minutes <= now }
 }
+
+// She isn't back any sooner for looking at more punches.
+proof fn back_only_grows(day: Day, technician: Size, start: Int, end: Int, fewer: Int, more: Int) {
+  require 0 <= fewer <= more <= day.punches.size
+  decreases more
+
+  claim if rules.back_by(day, technician, start, end, fewer) is some(sooner) {
+    rules.back_by(day, technician, start, end, more) is some(later) and sooner <= later
+  }
+
+  if fewer < more {
+    back_only_grows(day, technician, start, end, fewer, more - 1)
+  }
+}
+
+// A break that was moved for a customer who left by `end` is over by the time that was foreseen.
+proof fn was_foreseen(day: Day, salon: Salon, id: Size, ticket: Ticket, end: Int, at: Int) {
+  require rules.lists_every_break(day, salon)
+    and all_have_settled_breaks(salon, 2 * minutes_per_day - 1)
+  require id < salon.stations.size
+
+  spec station = salon.stations[id]
+  spec breaks = station.time_off.breaks
+
+  require station.row.tickets.has(ticket) and ticket.end <= end
+  require 0 <= at < breaks.size and rules.was_moved_for(station, breaks[at], ticket)
+  decreases at
+
+  claim rules.back_by(day, id, ticket.start, end, breaks[at].punch + 1) is some(back)
+    and breaks[at].start + breaks[at].minutes <= back
+
+  if end < breaks[at].start {
+    prove at > 0 and breaks[at].start == breaks[at - 1].start + breaks[at - 1].minutes
+    prove breaks[at - 1].due + breaks[at - 1].minutes <= breaks[at].due
+    prove rules.was_moved_for(station, breaks[at - 1], ticket)
+    was_foreseen(day, salon, id, ticket, end, at - 1)
+    back_only_grows(day, id, ticket.start, end, breaks[at - 1].punch + 1, breaks[at].punch)
+  }
+}
+
+proof fn looking_ahead_is_enough(day: Day, salon: Salon, last_calls: Set<Size>) {
+  require rules.lists_every_break(day, salon)
+    and all_have_settled_breaks(salon, 2 * minutes_per_day - 1)
+  require rules.leaves_time_for_stops(day, salon, last_calls)
+
+  claim rules.moves_no_break_too_far(day, salon)
+
+  prove every id, station in salon.stations {
+    every ticket in station.row.tickets {
+      every end: Int {
+        every at, rest in station.time_off.breaks {
+          if ticket.end <= end and rules.was_moved_for(station, rest, ticket) {
+            rules.back_at(day, salon.protect, id, ticket.start, end) is some(back)
+              and rest.start + rest.minutes <= back
+          }
+        }
+      }
+    }
+  } by {
+    was_foreseen(day, salon, id, ticket, end, at)
+    back_only_grows(day, id, ticket.start, end, rest.punch + 1, day.punches.size)
+  }
+}

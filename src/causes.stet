@@ -21,6 +21,8 @@ pub type Cause =
   | would_overrun(technician: Size, Stop)         // The old book's pick stops too soon.
   // The old book's pick would have had her break moved into an appointment.
   | would_be_back_late(technician: Size, back: Int, Appointment)
+  // The old book's pick would have had her break moved past her `out`.
+  | would_be_back_after_out(technician: Size, back: Int, out: Minute)
   | on_break(technician: Size, Break)           // The old book's pick was on a moved break.
   | busy_in_new(Seating)                        // The old book's pick had another customer.
   | busy_in_old(Seating)                        // The new book's pick had another customer.
@@ -89,23 +91,25 @@ pub fn find(
   claim if succeeds { (result is none) == (old_pick?.technician == new_pick) }
 
   // The cause is about the right technician in the right book, and what it says of her is so.
+  spec end = now + visit.service.minutes
   claim if succeeds and result is some(cause) {
     match cause {
       :would_be_late(technician, next) => old_pick?.technician == technician
         and new_salon.expects(technician, next)
-        and next.time < now + visit.service.minutes
+        and next.time < end
         and every other in new_salon.stations[technician].appointments { next.time <= other.time }
       :would_overrun(technician, stop) => old_pick?.technician == technician
         and new_salon.stations[technician].time_off.next_stop(now) == stop
-        and stop.finish_by < now + visit.service.minutes
+        and stop.finish_by < end
         and (offer is :usual or stop.break_minutes is none)
       :would_be_back_late(technician, back, next) => old_pick?.technician == technician
-        and new_salon.stations[technician].time_off.next_stop(now) is some(stop)
-        and stop.time < now + visit.service.minutes
-        and stop.break_minutes is some(minutes)
-        and back == now + visit.service.minutes + minutes
+        and time_off.back_from(new_salon.stations[technician].time_off.stops, now, end) == back
         and new_salon.stations[technician].appointments.first() == next
         and next.time < back
+      :would_be_back_after_out(technician, back, out) => old_pick?.technician == technician
+        and time_off.back_from(new_salon.stations[technician].time_off.stops, now, end) == back
+        and new_salon.stations[technician].time_off.next_out(now) == out
+        and out < back
       :on_break(technician, rest) => old_pick?.technician == technician
         and new_salon.stations[technician].time_off.breaks.has(rest)
         and rest.start <= now < rest.start + rest.minutes
@@ -137,6 +141,7 @@ pub fn find(
       :would_be_late(appointment) => :would_be_late(technician, appointment)
       :would_overrun(stop) => :would_overrun(technician, stop)
       :would_be_back_late(back, next) => :would_be_back_late(technician, back, next)
+      :would_be_back_after_out(back, out) => :would_be_back_after_out(technician, back, out)
       :unqualified => panic("skills are the same in both salons")
     }
   }

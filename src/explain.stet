@@ -78,6 +78,11 @@ fn why(day: Day, visit: Visit, parting: Parting) -> List<Text> {
       "Starting at {now}, {day.name_of(technician)} would be back at {clock(back)}, and "
         + "{customer(day, appointment.visit)} is booked for {clock(appointment.time)}.",
     ]
+    :would_be_back_after_out(technician, back, out) => [
+      "Break before the end of a shift.",
+      "Starting at {now}, {day.name_of(technician)} would be back at {clock(back)}, and "
+        + "clocks out at {clock(out)}.",
+    ]
     :on_break(technician, rest) => [
       "Moved break.",
       "At {now} {day.name_of(technician)} was on her {clock(rest.due)} break, "

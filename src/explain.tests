@@ -131,13 +131,13 @@ test "of the reasons why the old book's pick couldn't be used, the first is give
     ("Upcoming appointment.", "11:40 appointment Yan: Polish, with Linh"),
     ("End of shift.", "11:10 out Linh\n11:10 in Linh"),
     ("Upcoming break.", "11:20 break Linh\n11:35 back Linh"),
-    ("Break before an appointment.", "11:40 break Linh\n11:50 back Linh"),
+    ("Break before an appointment.", "11:50 appointment Zoe: Gel, with Linh"),
+    ("Break before the end of a shift.", "11:40 break Linh\n11:50 back Linh\n11:52 out Linh"),
   ]
   first = each(0..obstacles.size)
   events = [
     "10:00 appointment Xia: Gel, with Linh",
     "11:00 walk-in Ana: Gel, asks for Linh",
-    "11:50 appointment Zoe: Gel, with Linh",
     obstacles[first..].map(((_, event)) => event).join("\n"),
   ]
   expect explained(1, events, protect: 5).contains("Why:      {obstacles[first].0}\n")

@@ -7,6 +7,7 @@ import ./causes { Parting }
 import ./day { Day, Minute, Minutes, Visit, minutes_per_day }
 import ./old_book { Tally, TurnBook }
 import ./old_turns
+import ./row { Ticket }
 import ./rules
 import ./salon { Appointment, Offer, Salon, Station, is_booked }
 
@@ -62,7 +63,7 @@ pub fn play(day: Day, protect: Minutes? = none, gives_last_calls: Bool = false) 
   }
 
   // With `protect`, the new book gives each break whole, with no customer, and as soon as it can. A
-  // walk-in neither runs too far past a stop, nor moves a break there into an appointment.
+  // walk-in neither runs too far past a stop, nor would have her back too late from a break.
   claim if succeeds {
     result.new.protect == protect and rules.lists_every_break(day, result.new)
   }
@@ -118,6 +119,7 @@ pub fn play(day: Day, protect: Minutes? = none, gives_last_calls: Bool = false) 
     desk.replay.move_breaks(day, now)
   }
 
+  proof looking_ahead_is_enough(day, desk.replay.new, desk.replay.last_calls)
   desk.replay.old_tallies = old_turns.tallies(desk.book, day)
   desk.replay
 }

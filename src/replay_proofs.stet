@@ -212,6 +212,7 @@ spec fn is_fair_pick(
     and (offer is :usual or rules.needed_last_call(day, salon, technician, visit_id, now))
     and (visit.kind is :appointment(_)
       or not (rules.overruns_stop(day, salon.protect, technician, now, end, offer)
+        or rules.is_back_after_out(day, salon.protect, technician, now, end)
         or rules.is_booked_before(day, salon, technician, ready, now + 1)))
 }
 

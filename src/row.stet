@@ -15,7 +15,7 @@ pub type Row { pub readonly tickets: List<Ticket> = [], pub readonly halves: Int
   claim @halves == @tickets.sum(ticket => ticket.service.worth.halves)
 
   // She never has two customers at once.
-  claim every ticket in @tickets { ticket.start <= ticket.end }
+  claim every ticket in @tickets { ticket.start < ticket.end }
   claim every later in 0..@tickets.size {
     every earlier in 0..later { @tickets[earlier].end <= @tickets[later].start }
   }

@@ -232,7 +232,28 @@ pub spec fn overruns_stop(
     and (offer is :usual or break_length(day, at) is none)
 }
 
-// When a service would be over, along with her stop, if that's a break that it would move.
+// When she'd be back from the breaks that a service would move or push, going by the first `count`
+// punches. It's none if the service would move no break.
+pub spec fn back_by(day: Day, technician: Size, start: Int, end: Int, count: Int) -> Int? {
+  claim (result else end) >= end
+
+  punch = try day.punches.get(count - 1)
+  back = back_by(day, technician, start, end, count - 1)
+  free_at = back else end
+  if punch.technician == technician
+      and start < punch.time < free_at
+      and break_length(day, count - 1) is some(minutes) {
+    free_at + minutes
+  } else {
+    back
+  }
+}
+
+pub spec fn back_at(day: Day, protect: Minutes?, technician: Size, start: Int, end: Int) -> Int? {
+  if protect is none { none } else { back_by(day, technician, start, end, day.punches.size) }
+}
+
+// When a service would be over, along with any breaks that it would move.
 pub spec fn ready_again(
   day: Day,
   protect: Minutes?,
@@ -240,14 +261,18 @@ pub spec fn ready_again(
   start: Int,
   end: Int,
 ) -> Int {
-  if protect is not none
-      and stop_after(day, technician, start) is some(at)
-      and day.punches[at].time < end
-      and break_length(day, at) is some(minutes) {
-    end + minutes
-  } else {
-    end
-  }
+  back_at(day, protect, technician, start, end) else end
+}
+
+pub spec fn is_back_after_out(
+  day: Day,
+  protect: Minutes?,
+  technician: Size,
+  start: Int,
+  end: Int,
+) -> Bool {
+  back_at(day, protect, technician, start, end) is some(back)
+    and clocks_out_before(day, technician, back, start)
 }
 
 // Whether a technician could have started on this customer, when her place in line came up.
@@ -267,6 +292,7 @@ pub spec fn could_have_taken(
     and not was_busy(day, salon, technician, minute, place_in_line(day, visit_id))
     and (visit.kind is :appointment(_)
       or not (is_booked_before(day, salon, technician, ready, minute)
+        or is_back_after_out(day, salon.protect, technician, minute, end)
         or overruns_stop(day, salon.protect, technician, minute, end, offer)))
 }
 
@@ -311,7 +337,7 @@ pub spec fn offer_taken(last_calls: Set<Size>, visit_id: Size) -> Offer {
 }
 
 // No walk-in or request was started who would run too far past her technician's stop, or move a
-// break there into an appointment.
+// break into an appointment or past an `out`.
 pub spec fn leaves_time_for_stops(day: Day, salon: Salon, last_calls: Set<Size>) -> Bool {
   every visit_id, visit in day.visits {
     if salon.seating(visit_id) is some(seated) and visit.kind is not :appointment(_) {
@@ -321,6 +347,7 @@ pub spec fn leaves_time_for_stops(day: Day, salon: Salon, last_calls: Set<Size>)
       offer = offer_taken(last_calls, visit_id)
       not overruns_stop(day, salon.protect, seated.technician, start, end, offer)
         and not is_booked_before(day, salon, seated.technician, ready, start + 1)
+        and not is_back_after_out(day, salon.protect, seated.technician, start, end)
     }
   }
 }

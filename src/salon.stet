@@ -26,11 +26,13 @@ pub type Obstacle =
   | would_be_late(Appointment)
   | would_overrun(Stop)
   | would_be_back_late(back: Int, Appointment)
+  | would_be_back_after_out(back: Int, out: Minute)
 
 // At a last call, a break that can move doesn't limit the service.
 pub type Offer = usual | last_call
 
-pub fn Station.obstacle(self, visit: Visit, now: Minute, offer: Offer) -> Obstacle? {
+// It's inline so that a caller who only asks whether there's an obstacle doesn't copy a ticket.
+pub inline fn Station.obstacle(self, visit: Visit, now: Minute, offer: Offer) -> Obstacle? {
   // An explanation passes this on, so it names the customer who is really in her chair, or else her
   // very next appointment.
   claim if result is some(:busy(ticket)) { @row.tickets.last() == ticket and now < ticket.end }
@@ -53,11 +55,14 @@ pub fn Station.obstacle(self, visit: Visit, now: Minute, offer: Offer) -> Obstac
   gives_way = offer is :last_call and stop.break_minutes is not none
   if end > stop.finish_by and not gives_way { return :would_overrun(stop) }
 
-  // Only a break that this customer would move has to end by her next appointment.
-  if end <= stop.time { return none }
-  back = end + try stop.break_minutes
-  next = try @appointments.first()
-  if next.time < back { :would_be_back_late(back, next) } else { none }
+  // Only breaks that this customer would move have to end by her next appointment and `out`.
+  back = try @time_off.back_after(now, end)
+  if @appointments.first() is some(next) and next.time < back {
+    return :would_be_back_late(back, next)
+  }
+
+  out = try @time_off.next_out(now)
+  if out < back { :would_be_back_after_out(back, out) } else { none }
 }
 
 // A ticket once this minute's change is made, if one is due and the technician does that service.
@@ -224,15 +229,23 @@ pub spec fn Salon.may_take(self, technician: Size, visit: Visit, now: Int, offer
     and every rest in station.time_off.breaks { not rest.start <= now < rest.start + rest.minutes }
   is_qualified = station.technician.skills.has(visit.service.name)
   end = now + visit.service.minutes
-  keeps_stop = if station.time_off.stops.first_where(each => each.time > now) is some(stop) {
-    back = if end > stop.time and stop.break_minutes is some(minutes) { end + minutes } else { end }
-    (end <= stop.finish_by or (offer is :last_call and stop.break_minutes is not none))
-      and every next in station.appointments { back <= next.time }
+  stops = station.time_off.stops
+  keeps_stop = if stops.first_where(each => each.time > now) is some(stop) {
+    end <= stop.finish_by or (offer is :last_call and stop.break_minutes is not none)
   } else {
     true
   }
 
-  can_finish = keeps_stop and every next in station.appointments { end <= next.time }
+  is_back_in_time = if time_off.back_from(stops, now, end) is some(back) {
+    every next in station.appointments { back <= next.time }
+      and every stop in stops { not (stop.ends_shift and now < stop.time < back) }
+  } else {
+    true
+  }
+
+  can_finish = keeps_stop
+    and is_back_in_time
+    and every next in station.appointments { end <= next.time }
   is_free and is_qualified and match visit.kind {
     :ordinary => can_finish
     :request(wanted) => technician == wanted and can_finish

@@ -1,5 +1,5 @@
 // One technician's breaks and the ends of her shifts, as `--protect` honors them.
-import ./day { Day, Minute, Minutes }
+import ./day { Day, Minute, Minutes, Punch }
 import ./rules
 
 // A `break` or an `out`. A walk-in or a request that she takes before it has to end by `finish_by`.
@@ -48,6 +48,13 @@ pub fn TimeOff.new(day: Day, technician: Size, protect: Minutes?) -> TimeOff {
         }
     }
 
+    invariant every start: Int {
+      every end: Int {
+        back_from(stops, start, end) == rules.back_by(day, technician, start, end, at)
+      }
+    }
+
+    invariant has_outs_of(stops, day.punches[..at], technician)
     invariant every stop in stops {
       every later in at..day.punches.size { stop.time <= day.punches[later].time }
     }
@@ -83,15 +90,37 @@ spec fn stop_at(day: Day, at: Int, leeway: Minutes) -> Stop? {
   }
 }
 
-// Whether, in any minute, her next stop here is the one that the day's punches give.
+spec fn has_outs_of(stops: [Stop], punches: [Punch], technician: Size) -> Bool {
+  are_hers = every stop in stops {
+    not stop.ends_shift or any punch in punches {
+      punch.technician == technician and punch.kind is :clock_out and punch.time == stop.time
+    }
+  }
+
+  are_hers and every punch in punches {
+    if punch.technician == technician and punch.kind is :clock_out {
+      any stop in stops { stop.ends_shift and stop.time == punch.time }
+    }
+  }
+}
+
+// Whether, in any minute, her next stop here is the one that the day's punches give, and so are her
+// `out`s and when she'd be back after any service.
 pub spec fn TimeOff.has_stops_of(self, day: Day, technician: Size, protect: Minutes?) -> Bool {
-  every minute: Int {
+  leeway = protect else return @stops.is_empty()
+  has_next_stops = every minute: Int {
     @stops.first_where(stop => stop.time > minute)
-      == if protect is some(leeway) and rules.stop_after(day, technician, minute) is some(at) {
+      == if rules.stop_after(day, technician, minute) is some(at) {
         stop_at(day, at, leeway)
       } else {
         none
       }
+  }
+
+  has_next_stops and has_outs_of(@stops, day.punches, technician) and every start: Int {
+    every end: Int {
+      back_from(@stops, start, end) == rules.back_at(day, protect, technician, start, end)
+    }
   }
 }
 
@@ -143,12 +172,47 @@ pub fn TimeOff.move_breaks(edit self, has_customer: Bool, now: Int) {
   }
 }
 
-// This and `break_at` are asked for each waiting customer in each minute, hence the binary
+// This and those below are asked for each waiting customer in each minute, hence the binary
 // searches.
 pub fn TimeOff.next_stop(self, now: Int) -> Stop? {
   claim result == @stops.first_where(stop => stop.time > now)
 
   @stops.get(@stops.partition_point(stop => stop.time <= now))
+}
+
+// When she'd be back from the break that a service until `end` would move, and from each later one
+// that it would push. Returns none if it would move no break.
+pub fn TimeOff.back_after(self, now: Int, end: Int) -> Int? {
+  claim result == back_from(@stops, now, end)
+
+  var back: Int? = none
+  for at in @stops.partition_point(stop => stop.time <= now)..@stops.size {
+    invariant back == back_from(@stops[..at], now, end)
+
+    free_at = back else end
+    if free_at <= @stops[at].time { break }
+    if @stops[at].break_minutes is some(minutes) { back = free_at + minutes }
+  }
+
+  back
+}
+
+pub spec fn back_from(stops: [Stop], start: Int, end: Int) -> Int? {
+  last = try stops.last()
+  back = back_from(stops[..stops.size - 1], start, end)
+  free_at = back else end
+  if start < last.time < free_at and last.break_minutes is some(minutes) {
+    free_at + minutes
+  } else {
+    back
+  }
+}
+
+pub fn TimeOff.next_out(self, now: Int) -> Minute? {
+  claim result == @stops.first_where(stop => stop.ends_shift and stop.time > now)?.time
+
+  to_come = @stops[@stops.partition_point(stop => stop.time <= now)..]
+  to_come.first_where(stop => stop.ends_shift)?.time
 }
 
 pub fn TimeOff.break_at(self, now: Int) -> Break? {

@@ -130,3 +130,45 @@ test "a break that a walk-in wouldn't move may run into an appointment" {
     "12:20 appointment Zoe: Gel, with Linh",
   ]) == ["{chosen} {arrives}", "Linh 12:30"]
 }
+
+test "each break that a walk-in would push has to end by her out, to the minute" {
+  (out, chosen) = each(("12:59", "Mai"), ("13:00", "Linh"))
+  expect protected(each<Minutes>(10, 1440), [
+    lunch,
+    "12:35 break Linh\n12:45 back Linh",
+    "12:45 break Linh\n12:55 back Linh",
+    "{out} out Linh",
+    "11:25 walk-in Ana: Gel",
+  ]) == ["{chosen} 11:25"]
+}
+
+test "a break that ends with out isn't pushed, but that out limits the one before it" {
+  (out, seated) = each(("12:39", "nobody"), ("12:40", "Linh 11:25"))
+  expect protected(10, [
+    lunch,
+    "12:35 break Linh\n{out} out Linh",
+    "11:25 walk-in Ana: Gel, asks for Linh",
+  ]) == [seated]
+}
+
+test "a walk-in may run N minutes past her out, but not if that moves a break in her next shift" {
+  (due, chosen) = each(("12:09", "Mai"), ("12:10", "Linh"))
+  expect protected(10, [
+    "12:00 out Linh\n12:05 in Linh",
+    "{due} break Linh\n12:20 back Linh",
+    "11:25 walk-in Ana: Gel",
+  ]) == ["{chosen} 11:25"]
+}
+
+test "an out in this very minute doesn't limit a moved break" {
+  expect protected(10, ["11:25 out Linh\n11:25 in Linh", lunch, "11:25 walk-in Ana: Gel"])
+    == ["Linh 11:25"]
+}
+
+test "a change in the chair can still move a break past her out" {
+  expect linhs_breaks([
+    lunch,
+    "12:30 out Linh",
+    "11:45 walk-in Ana: Polish, changes to Gel after 5 min",
+  ]) == ["12:30-13:00"]
+}
