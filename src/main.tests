@@ -101,6 +101,28 @@ test "a mistake in the day exits with 1, and a missing file with 2" with scenari
   })
 }
 
+test "a price with an exponent or a sign exits with 1" with scenarios {
+  with_tool(() => {
+    for price in ["$1e3", "$-0", "$+5"] {
+      write_file(
+        "day",
+        """
+          service Polish: 15 min, $12, half turn
+          service Gel: 50 min, {price}, full turn
+          technician Mai: Polish, Gel
+          09:00 in Mai
+          10:00 walk-in Ana: Gel
+          """,
+      )
+      expect run_command("day") == CommandResult {
+        exit_code: 1,
+        stderr: "whose-turn: line 2: expected a price from $0 to $1000000, such as $12.50, "
+          + "not '{price}'\n",
+      }
+    }
+  })
+}
+
 test "a wrong option exits with 2" with scenarios {
   with_tool(() => {
     result = run_command("--shet morning")
