@@ -73,6 +73,24 @@ test "a number out of range is refused" {
   expect complaint("{time} in Linh").starts_with("expected 'service', 'technician' or a time")
 }
 
+// What a person would take these dollars to be, if they're whole cents in digits and a point.
+fn dollars_in(typed: Str) -> Usd? {
+  (dollars, fraction) = typed.cut('.')
+  places = fraction else ""
+  scaled = 100 * try "{dollars}{places}".parse_digits(10)
+  scale = 10.pow(places.size)
+  if scaled % scale == 0 { Usd.units(scaled / scale) } else { none }
+}
+
+test "whatever is typed for a price is read as a person would read it, or else refused" {
+  keys = ["", "0", "5", ".", "e", "E", "+", "-", "_", "$", "٥"]
+  var texts: List<Text> = [""]
+  for _ in 0..4 { texts = texts.flat_map(text => keys.map(key => text + key)) }
+
+  misread = texts.filter(typed => parse_price("${typed}") != dollars_in(typed))
+  expect misread == []
+}
+
 test "a mistake in an event is refused" {
   expect complaint("09:00 in Mai") == "no technician above is named 'Mai'"
   expect complaint("09:00 lunch Linh").ends_with("not 'lunch'")
