@@ -83,7 +83,7 @@ The mark alone doesn't make a turn differ, and the sheet has no mark. If the boo
     10:05 walk-in Bea: Gel, asks for Linh, waits 20 min
     11:30 appointment Mrs Park: Gel, with Linh
 
-Events may be in any order, and times are on the 24-hour clock. A customer leaves once she has waited as long as `waits` says, or else at the end of the day. A change is timed from when she sits down, and there may be several. Names can be typed in any case, and can't have a comma or a colon. Lines end with LF or CR LF.
+Events may be in any order, and times are on the 24-hour clock. A customer leaves once she has waited as long as `waits` says, or else at the end of the day. A change is timed from when she sits down, and there may be several. Names can be typed in any case, and can't have a comma or a colon. A price has only digits and a point after its `$`. Lines end with LF or CR LF.
 
 ## How sure it is
 The proofs start from the day and the options as they were read, and end at the figures that the report is made from. They cover any day that's played to its end, and don't rule out the command stopping with an error. [REVIEWS.md](REVIEWS.md) has cases in which the rules hold and someone still loses out.

@@ -189,4 +189,10 @@ fn parse_minutes(text: Str) -> Minutes {
   fail mistake("expected a length of at most a day, such as '45 min', not '{text}'")
 }
 
-fn parse_price(text: Str) -> Price? { Price.of(try Usd.read(try text.strip_prefix("$"))) }
+fn parse_price(text: Str) -> Price? {
+  amount = try text.strip_prefix("$")
+
+  // `Usd.read` would also take a sign or an exponent.
+  if not amount.chars.all(c => c is '0'..='9' | '.') { return none }
+  Price.of(try Usd.read(amount))
+}
