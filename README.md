@@ -83,7 +83,15 @@ The mark alone doesn't make a turn differ, and the sheet has no mark. If the boo
     10:05 walk-in Bea: Gel, asks for Linh, waits 20 min
     11:30 appointment Mrs Park: Gel, with Linh
 
-Events may be in any order, and times are on the 24-hour clock. A customer leaves once she has waited as long as `waits` says, or else at the end of the day. A change is timed from when she sits down, and there may be several. Names can be typed in any case, and can't have a comma or a colon. A price has only digits and a point after its `$`. Lines end with LF or CR LF.
+A customer leaves once she has waited as long as `waits` says, or else at the end of the day. A change is timed from when she sits down, and there may be several. A name can't have a comma or a colon, and a price has only digits and a point after its `$`. Lines end with LF or CR LF.
+
+- Events needn't be typed in order of time, but their order counts within a minute. Of two walk-ins at 10:00, the first typed goes first, and the same goes for two appointments or two punches.
+- A name can usually be typed in upper or lower case, but the Turkish `İ` and `ı` don't match `i` and `I`. After `technician İpek`, `09:00 in ipek` is refused.
+
+These slips make a valid day, so they can change the takings with no warning:
+- A customer's line that's repeated is a second customer.
+- Times are on the 24-hour clock, so `1:50` is at night. For the afternoon, write `13:50`.
+- A break with no `back` lasts until her `out`, or for the rest of the day if she has none.
 
 ## How sure it is
 The proofs start from the day and the options as they were read, and end at the figures that the report is made from. They cover any day that's played to its end, and don't rule out the command stopping with an error. [REVIEWS.md](REVIEWS.md) has cases in which the rules hold and someone still loses out.

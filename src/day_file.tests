@@ -48,6 +48,18 @@ test "a day is read, and put in order of time" {
   }
 }
 
+test "the Turkish dotted and dotless i don't match the plain one" {
+  (name, typed) = each(("İpek", "ipek"), ("Işıl", "IŞIL"))
+  staff = heading + "technician {name}: Gel\n"
+  expect parse(staff + "09:00 in {name}").punches.size == 1
+  expect parse(staff + "09:00 in {typed}") fails BadLine { line: 6, .. }
+}
+
+test "a repeated line is a second customer, and 1:50 is at night" {
+  day = parse(heading + "1:50 walk-in Ana: Gel\n".repeat(2))
+  expect day.visits.map(visit => clock(visit.arrives)) == ["01:50", "01:50"]
+}
+
 test "a file from Windows is read" {
   expect parse("\u{feff}" + heading.replace("\n", "\r\n")) == parse(heading)
 }
