@@ -2,8 +2,6 @@
 
 ## Open questions
 - **Which `out` limits a break in her next shift?** The first after the customer would sit down, since the ticket says "her next `out`". Say that she's out at 12:00, in at 12:05 and due a break at 12:09. With `--protect 10`, she doesn't get a service that would end at 12:10, though she would without that break. The alternative is the `out` that follows the break.
-- **Should a last call give a customer to someone that she didn't ask for or book?** It doesn't. The ticket gives "any customer" to the fewest turns among "all the free technicians", but doesn't lift rule 5. So her last call is only with her own technician, and she leaves if that one doesn't fit, even while another is free.
-- **Should a last call come sooner if her wait runs out during the break?** It doesn't. With `--protect 0` and a break from 12:00 to 12:30, a 45-minute customer who comes at 11:25 is seated if she waits 34 minutes, but lost if she waits 35, since the break has begun (rule 4). The alternative is to seat her in the minute before it.
 
 ## Rules that must always hold
 1. An ordinary walk-in goes to the free, qualified technician with the fewest turns who can finish before her next appointment. Nobody waits while there is such a technician. With `--protect`, that's among those whose time off allows it, as below, and a last call allows more.

@@ -56,8 +56,10 @@ The report gains a TIME OFF table. *Break minutes lost* are the minutes of break
 With `--protect`, a customer can walk out while a technician sits idle until lunch. `--last-call` moves the lunch instead. It works for the report and for `--sheet`, and exits with 2 without `--protect`. The old book is unchanged.
 
 - In the last minute that a customer will wait, she gets a *last call* if the new book has nobody for her. That's at her place in line, and with `waits 0 min`, it's the minute that she arrives.
-- She goes to the free, qualified technician with the fewest turns, with ties and counting as usual. A customer who asked for someone, or booked with her, still only goes to her.
-- A stop that's a break ending with `back` doesn't limit the service, whatever N is, and that break moves as usual. Any other stop still does, and a break that has begun isn't moved.
+- She goes to the free, qualified technician with the fewest turns, with ties and counting as usual.
+- A last call never gives a request or an appointment to someone else. If her own technician doesn't fit, she leaves, even while another is free.
+- A stop that's a break ending with `back` doesn't limit the service, whatever N is, and that break moves as usual. Any other stop still does.
+- A last call comes only in her last minute, so she's lost if the break has begun by then and isn't over. With `--protect 0` and a break from 12:00 to 12:30, a 45-minute customer who comes at 11:25 is seated if she waits 34 minutes, but lost if she waits 35.
 - The service still has to end by the technician's next appointment. If it moves a break, she has to be back by then, and by her next `out`. If nobody fits, the customer leaves unserved.
 
 Where the report lists a customer who was seated this way, it marks the time:
@@ -94,7 +96,7 @@ These slips make a valid day, so they can change the takings with no warning:
 - A break with no `back` lasts until her `out`, or for the rest of the day if she has none.
 
 ## How sure it is
-The proofs start from the day and the options as they were read, and end at the figures that the report is made from. They cover any day that's played to its end, and don't rule out the command stopping with an error. [REVIEWS.md](REVIEWS.md) has cases in which the rules hold and someone still loses out.
+The proofs start from the day and the options as they were read, and end at the figures that the report is made from. They cover any day that's played to its end, and don't rule out the command stopping with an error. [REVIEWS.md](REVIEWS.md) has cases in which the rules, as they stood at each review, held and someone still lost out.
 
 **Checked on every call.** Nothing is proved about the Python book, so its answers are checked. If one fails, the command stops and prints no report. What's proved below about attendance, ties and the old book's picks rests on these checks.
 - After each punch, Python has to list as working just those whom the punches say are, in the order that they first clocked in.
