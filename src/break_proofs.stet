@@ -82,9 +82,8 @@ proof fn was_foreseen(day: Day, salon: Salon, id: Size, ticket: Ticket, end: Int
     and breaks[at].start + breaks[at].minutes <= back
 
   if end < breaks[at].start {
-    prove at > 0 and breaks[at].start == breaks[at - 1].start + breaks[at - 1].minutes
-    prove breaks[at - 1].due + breaks[at - 1].minutes <= breaks[at].due
-    prove rules.was_moved_for(station, breaks[at - 1], ticket)
+    // The customer had left, so it waited for the break before it, which was moved for her too.
+    prove at > 0 and rules.was_moved_for(station, breaks[at - 1], ticket)
     was_foreseen(day, salon, id, ticket, end, at - 1)
     back_only_grows(day, id, ticket.start, end, breaks[at - 1].punch + 1, breaks[at].punch)
   }

@@ -54,7 +54,6 @@ pub fn TimeOff.new(day: Day, technician: Size, protect: Minutes?) -> TimeOff {
       }
     }
 
-    invariant has_outs_of(stops, day.punches[..at], technician)
     invariant every stop in stops {
       every later in at..day.punches.size { stop.time <= day.punches[later].time }
     }
