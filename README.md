@@ -96,7 +96,7 @@ These slips make a valid day, so they can change the takings with no warning:
 - A break with no `back` lasts until her `out`, or for the rest of the day if she has none.
 
 ## How sure it is
-The proofs start from the day and the options as they were read, and end at the figures that the report is made from. They cover any day that's played to its end, and don't rule out the command stopping with an error. [REVIEWS.md](REVIEWS.md) has cases in which the rules, as they stood at each review, held and someone still lost out.
+The proofs start from the day and the options as they were read, and end at the figures that the report is made from. They cover any day that's played to its end, and don't rule out the command stopping with an error.
 
 **Checked on every call.** Nothing is proved about the Python book, so its answers are checked. If one fails, the command stops and prints no report. What's proved below about attendance, ties and the old book's picks rests on these checks.
 - After each punch, Python has to list as working just those whom the punches say are, in the order that they first clocked in.
