@@ -4,8 +4,7 @@ import ./old_book { Tally, WrongAnswer }
 import ./old_turns { OldPick }
 import ./row { Row, Ticket }
 import ./rules
-import ./salon { Appointment, Offer, Salon, Seating }
-import ./time_off { Break, Stop }
+import ./salon { Obstacle, Offer, Salon, Seating }
 
 // Each of the ways that a technician's two counts can come apart.
 pub type Source = half_turns | requests | appointments | breaks | skills | changes | earlier_turns
@@ -17,14 +16,7 @@ pub data Gap { source: Source, halves: Int }
 pub data Counts { technician: Size, old: Int, new: Int, gaps: List<Gap> }
 
 pub type Cause =
-  | would_be_late(technician: Size, Appointment)  // The old book's pick had no time for her.
-  | would_overrun(technician: Size, Stop)         // The old book's pick stops too soon.
-  // The old book's pick would have had her break moved into an appointment.
-  | would_be_back_late(technician: Size, back: Int, Appointment)
-  // The old book's pick would have had her break moved past her `out`.
-  | would_be_back_after_out(technician: Size, back: Int, out: Minute)
-  | on_break(technician: Size, Break)           // The old book's pick was on a moved break.
-  | busy_in_new(Seating)                        // The old book's pick had another customer.
+  | blocked_in_new(technician: Size, Obstacle)  // The new book couldn't use the old book's pick.
   | busy_in_old(Seating)                        // The new book's pick had another customer.
   | counts(old_pick: Counts, new_pick: Counts)  // Both picks could have taken her in both books.
 
@@ -94,27 +86,8 @@ pub fn find(
   spec end = now + visit.service.minutes
   claim if succeeds and result is some(cause) {
     match cause {
-      :would_be_late(technician, next) => old_pick?.technician == technician
-        and new_salon.expects(technician, next)
-        and next.time < end
-        and every other in new_salon.stations[technician].appointments { next.time <= other.time }
-      :would_overrun(technician, stop) => old_pick?.technician == technician
-        and new_salon.stations[technician].time_off.next_stop(now) == stop
-        and stop.finish_by < end
-        and (offer is :usual or stop.break_minutes is none)
-      :would_be_back_late(technician, back, next) => old_pick?.technician == technician
-        and time_off.back_from(new_salon.stations[technician].time_off.stops, now, end) == back
-        and new_salon.stations[technician].appointments.first() == next
-        and next.time < back
-      :would_be_back_after_out(technician, back, out) => old_pick?.technician == technician
-        and time_off.back_from(new_salon.stations[technician].time_off.stops, now, end) == back
-        and new_salon.stations[technician].time_off.next_out(now) == out
-        and out < back
-      :on_break(technician, rest) => old_pick?.technician == technician
-        and new_salon.stations[technician].time_off.breaks.has(rest)
-        and rest.start <= now < rest.start + rest.minutes
-      :busy_in_new(held) =>
-        old_pick?.technician == held.technician and is_in_chair(new_salon, held, now)
+      :blocked_in_new(technician, obstacle) => old_pick?.technician == technician
+        and obstacle.is_true(new_salon.stations[technician], now, end, offer)
       :busy_in_old(held) => new_pick == held.technician and is_in_chair(old_salon, held, now)
       :counts(old_choice, new_choice) => old_pick is some(pick)
         and old_choice.technician == pick.technician
@@ -135,15 +108,7 @@ pub fn find(
 
   if old_pick?.technician is some(technician)
       and new_salon.stations[technician].obstacle(visit, now, offer) is some(obstacle) {
-    return match obstacle {
-      :busy(ticket) => :busy_in_new(Seating { technician, ticket })
-      :on_break(rest) => :on_break(technician, rest)
-      :would_be_late(appointment) => :would_be_late(technician, appointment)
-      :would_overrun(stop) => :would_overrun(technician, stop)
-      :would_be_back_late(back, next) => :would_be_back_late(technician, back, next)
-      :would_be_back_after_out(back, out) => :would_be_back_after_out(technician, back, out)
-      :unqualified => panic("skills are the same in both salons")
-    }
+    return :blocked_in_new(technician, obstacle)
   }
 
   technician = new_pick else panic("the new book picks someone when the old book's pick is able")

@@ -1,6 +1,7 @@
 import ./helpers { opening_with }
 import ./old_book { OldBook }
 import ./replay
+import ./salon { Appointment }
 
 const linh = 0
 const mai = 1
@@ -64,10 +65,11 @@ test "an upcoming appointment is a cause, and so are the turns that it displaces
     "10:55 walk-in Bea: Gel",
     "11:00 appointment Zoe: Gel, with Linh",
   ]
-  expect cause_for(0, events) == :would_be_late(linh, Appointment { visit: 2, time: 11 * 60 })
-  expect cause_for(1, events) is some(:busy_in_new(held))
-    and held.technician == mai
-    and held.ticket.visit == 0
+  expect cause_for(0, events)
+    == :blocked_in_new(linh, :would_be_late(Appointment { visit: 2, time: 11 * 60 }))
+  expect cause_for(1, events) is some(:blocked_in_new(technician, :busy(ticket)))
+    and technician == mai
+    and ticket.visit == 0
   expect cause_for(2, events) is some(:busy_in_old(late))
     and late.technician == linh
     and late.ticket.visit == 0

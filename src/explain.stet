@@ -1,8 +1,9 @@
 // Puts one differing turn into words.
 import ./causes { Counts, Parting, Source }
 import ./day { Day, Visit, clock }
-import ./salon { Seating }
+import ./salon { Appointment, Obstacle, Seating }
 import ./takings { Turn }
+import ./time_off { Break }
 import ./wording { customer, dollars, signed_dollars, signed_turn_count, span, turn_count }
 
 table label(source: Source) -> Str {
@@ -63,35 +64,48 @@ fn why(day: Day, visit: Visit, parting: Parting) -> List<Text> {
   now = clock(parting.time)
   end = clock(parting.time + visit.service.minutes)
   match parting.cause {
-    :would_be_late(technician, appointment) => [
-      "Upcoming appointment.",
-      "Starting at {now}, {day.name_of(technician)} would finish at {end}, and "
-        + "{customer(day, appointment.visit)} is booked for {clock(appointment.time)}.",
-    ]
-    :would_overrun(technician, stop) => [
-      if stop.ends_shift { "End of shift." } else { "Upcoming break." },
-      "Starting at {now}, {day.name_of(technician)} would finish at {end}, and "
-        + "stops at {clock(stop.time)}.",
-    ]
-    :would_be_back_late(technician, back, appointment) => [
-      "Break before an appointment.",
-      "Starting at {now}, {day.name_of(technician)} would be back at {clock(back)}, and "
-        + "{customer(day, appointment.visit)} is booked for {clock(appointment.time)}.",
-    ]
-    :would_be_back_after_out(technician, back, out) => [
-      "Break before the end of a shift.",
-      "Starting at {now}, {day.name_of(technician)} would be back at {clock(back)}, and "
-        + "clocks out at {clock(out)}.",
-    ]
-    :on_break(technician, rest) => [
-      "Moved break.",
-      "At {now} {day.name_of(technician)} was on her {clock(rest.due)} break, "
-        + "moved to {span(rest.start, rest.end())}.",
-    ]
-    :busy_in_new(seating) => knock_on(day, now, seating, free_in: "old", busy_in: "new")
+    :blocked_in_new(technician, obstacle) => obstacle_lines(day, now, end, technician, obstacle)
     :busy_in_old(seating) => knock_on(day, now, seating, free_in: "new", busy_in: "old")
     :counts(old_pick, new_pick) => count_lines(day, now, old_pick, new_pick)
   }
+}
+
+fn obstacle_lines(
+  day: Day,
+  now: Str,
+  end: Str,
+  technician: Size,
+  obstacle: Obstacle,
+) -> List<Text> {
+  name = day.name_of(technician)
+  (heading, forecast, limit) = match obstacle {
+    :busy(ticket) =>
+      return knock_on(day, now, Seating { technician, ticket }, free_in: "old", busy_in: "new")
+    :on_break(rest) => return moved_break(now, name, rest)
+    :would_be_late(next) => ("Upcoming appointment.", "finish at {end}", booking(day, next))
+    :would_overrun(stop) => (
+      if stop.ends_shift { "End of shift." } else { "Upcoming break." },
+      "finish at {end}",
+      "stops at {clock(stop.time)}",
+    )
+    :would_be_back_late(back, next) =>
+      ("Break before an appointment.", "be back at {clock(back)}", booking(day, next))
+    :would_be_back_after_out(back, out) =>
+      ("Break before the end of a shift.", "be back at {clock(back)}", "clocks out at {clock(out)}")
+  }
+
+  [heading, "Starting at {now}, {name} would {forecast}, and {limit}."]
+}
+
+fn booking(day: Day, appointment: Appointment) -> Text {
+  "{customer(day, appointment.visit)} is booked for {clock(appointment.time)}"
+}
+
+fn moved_break(now: Str, name: Str, rest: Break) -> List<Text> {
+  [
+    "Moved break.",
+    "At {now} {name} was on her {clock(rest.due)} break, moved to {span(rest.start, rest.end())}.",
+  ]
 }
 
 fn knock_on(day: Day, now: Str, seating: Seating, free_in: Str, busy_in: Str) -> List<Text> {

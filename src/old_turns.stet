@@ -6,10 +6,10 @@ import ./salon { Salon }
 // `tallies` has each technician's row as it stood before the pick was written down.
 pub data OldPick { technician: Size, tallies: List<Tally> }
 
-// The old book doesn't look ahead, so an appointment is no obstacle here.
+// The old book neither looks ahead nor moves a break, so on the floor its only obstacle is a
+// customer in her chair.
 fn could_start(salon: Salon, technician: Size, visit: Visit, now: Minute) -> Bool {
-  visit.accepts(technician)
-    and salon.stations[technician].obstacle(visit, now, :usual) is none | some(:would_be_late(_))
+  salon.is_eligible(technician, visit) and salon.stations[technician].row.in_chair(now) is none
 }
 
 // Python is only asked once somebody could start, and not in every minute that a customer waits.

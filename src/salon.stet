@@ -18,31 +18,45 @@ pub type Station {
     every earlier in 0..later { @appointments[earlier].time <= @appointments[later].time }
   }
 
-// Why a technician who is on the floor can't take a customer.
+// Why a technician who is on the floor, and is eligible for a customer, can't take her now.
 pub type Obstacle =
-  | unqualified
-  | busy(Ticket)
-  | on_break(Break)
-  | would_be_late(Appointment)
-  | would_overrun(Stop)
-  | would_be_back_late(back: Int, Appointment)
-  | would_be_back_after_out(back: Int, out: Minute)
+  | busy(Ticket)                                     // She has another customer.
+  | on_break(Break)                                  // She's on a break that was moved.
+  | would_be_late(Appointment)                       // She's booked too soon.
+  | would_overrun(Stop)                              // She stops too soon.
+  | would_be_back_late(back: Int, Appointment)       // Her break would move into an appointment.
+  | would_be_back_after_out(back: Int, out: Minute)  // Her break would move past her `out`.
 
 // At a last call, a break that can move doesn't limit the service.
 pub type Offer = usual | last_call
 
+// Whether all that an obstacle says of her is so, for a service from `now` until `end`.
+pub spec fn Obstacle.is_true(self, station: Station, now: Minute, end: Int, offer: Offer) -> Bool {
+  match self {
+    :busy(ticket) => station.row.tickets.last() == ticket and now < ticket.end
+    :on_break(rest) =>
+      station.time_off.breaks.has(rest) and rest.start <= now < rest.start + rest.minutes
+    :would_be_late(next) => station.appointments.has(next)
+      and next.time < end
+      and every other in station.appointments { next.time <= other.time }
+    :would_overrun(stop) => station.time_off.next_stop(now) == stop
+      and stop.finish_by < end
+      and (offer is :usual or stop.break_minutes is none)
+    :would_be_back_late(back, next) => time_off.back_from(station.time_off.stops, now, end) == back
+      and station.appointments.first() == next
+      and next.time < back
+    :would_be_back_after_out(back, out) => time_off.back_from(station.time_off.stops, now, end)
+        == back
+      and station.time_off.next_out(now) == out
+      and out < back
+  }
+}
+
 // It's inline so that a caller who only asks whether there's an obstacle doesn't copy a ticket.
 pub inline fn Station.obstacle(self, visit: Visit, now: Minute, offer: Offer) -> Obstacle? {
-  // An explanation passes this on, so it names the customer who is really in her chair, or else her
-  // very next appointment.
-  claim if result is some(:busy(ticket)) { @row.tickets.last() == ticket and now < ticket.end }
-  claim if result is some(:would_be_late(next)) {
-    @appointments.has(next)
-      and next.time < now + visit.service.minutes
-      and every other in @appointments { next.time <= other.time }
-  }
+  // An explanation passes this on, so every detail of it has to be right.
+  claim if result is some(found) { found.is_true(self, now, now + visit.service.minutes, offer) }
 
-  if not @technician.does(visit.service) { return :unqualified }
   if @row.in_chair(now) is some(ticket) { return :busy(ticket) }
   if @time_off.break_at(now) is some(rest) { return :on_break(rest) }
 
@@ -260,6 +274,11 @@ spec fn Salon.is_ahead(self, technician: Size, place: Int, on_floor: [Size]) -> 
   hers < theirs or (hers == theirs and on_floor[..place + 1].has(technician))
 }
 
+// Whether the customer would have this technician, and she does the service.
+pub fn Salon.is_eligible(self, technician: Size, visit: Visit) -> Bool {
+  visit.accepts(technician) and @stations[technician].technician.does(visit.service)
+}
+
 // `on_floor` is in the order that breaks ties.
 pub fn Salon.whose_turn(self, visit: Visit, on_floor: [Size], now: Minute, offer: Offer) -> Size? {
   // Nobody waits while a technician could take her.
@@ -289,7 +308,7 @@ pub fn Salon.whose_turn(self, visit: Visit, on_floor: [Size], now: Minute, offer
       }
     }
 
-    if not visit.accepts(technician) { continue }
+    if not @is_eligible(technician, visit) { continue }
     if @stations[technician].obstacle(visit, now, offer) is not none { continue }
     if best is some(leader) and @halves(leader) <= @halves(technician) { continue }
     best = technician

@@ -100,9 +100,14 @@ fn check_against_model(day: Day, protect: Minutes? = none, gives_last_calls: Boo
     expect text.contains("\n#{turn.visit + 1} ") == differs
 
     // A knock-on points to a turn that is itself explained, and that parted no later.
-    if turn.parting is some(parting) and parting.cause is :busy_in_old(held) | :busy_in_new(held) {
-      expect turns[held.ticket.visit].parting is some(earlier) and earlier.time <= parting.time
+    parting = turn.parting else continue
+    held = match parting.cause {
+      :blocked_in_new(_, :busy(ticket)) => ticket
+      :busy_in_old(seating) => seating.ticket
+      else => continue
     }
+
+    expect turns[held.visit].parting is some(earlier) and earlier.time <= parting.time
   }
 
   for id, technician in day.technicians {
