@@ -1,5 +1,5 @@
 import ./helpers { opening_with }
-import ./old_book { OldBook }
+import ./old_book { OldBook, Tally }
 import ./replay
 import ./salon { Appointment }
 
@@ -10,53 +10,8 @@ fn cause_for(visit_id: Size, events: [Str]) -> Cause? {
   replay.play(opening_with(events)).partings.get(visit_id)?.cause
 }
 
-// Returns what decided the last customer's turn.
-fn deciders(events: [Str]) -> List<Source> {
-  last = opening_with(events).visits.size - 1
-  some(:counts(old_pick, new_pick)) = cause_for(last, events) else return []
-  deciding_sources(old_pick, new_pick)
-}
-
 test "a turn on which the books agree has no cause" {
   expect cause_for(0, ["09:00 walk-in Ana: Gel"]) is none
-}
-
-test "each replaced rule is named when it alone decides a turn" {
-  next = "10:00 walk-in Bea: Gel"
-  expect deciders(["09:00 walk-in Ana: Polish", next]) == [:half_turns]
-  expect deciders(["09:00 walk-in Ana: Gel, asks for Linh", next]) == [:requests]
-  expect deciders(["09:00 appointment Ana: Gel, with Linh", next]) == [:appointments]
-  expect deciders([
-    "09:00 break Linh",
-    "09:00 walk-in Ana: Gel",
-    "09:30 back Linh",
-    next,
-    "11:00 walk-in Cy: Gel",
-  ]) == [:breaks]
-  expect deciders([
-    "09:00 walk-in Ana: Gel",
-    "10:00 walk-in Bea: Acrylic",
-    "12:00 walk-in Cy: Gel",
-    "13:00 walk-in Di: Gel",
-  ]) == [:skills]
-  expect deciders([
-    "09:00 walk-in Ana: Gel",
-    "09:00 walk-in Bea: Gel, changes to Polish after 5 min",
-    "10:00 walk-in Cy: Gel",
-  ]) == [:changes]
-}
-
-test "the gaps lead from each old count to the new one" {
-  events = ["09:00 walk-in Ana: Polish", "10:00 walk-in Bea: Gel", "11:00 walk-in Cy: Gel"]
-  expect cause_for(2, events) == :counts(
-    Counts { technician: mai, old: 0, new: 2, gaps: [Gap { source: :earlier_turns, halves: 2 }] },
-    Counts {
-      technician: linh,
-      old: 2,
-      new: 1,
-      gaps: [Gap { source: :half_turns, halves: 1 }, Gap { source: :earlier_turns, halves: -2 }],
-    },
-  )
 }
 
 test "an upcoming appointment is a cause, and so are the turns that it displaces" {

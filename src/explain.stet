@@ -1,5 +1,6 @@
 // Puts one differing turn into words.
-import ./causes { Counts, Parting, Source }
+import ./causes { Parting }
+import ./counts { Counts, Source }
 import ./day { Day, Visit, clock }
 import ./salon { Appointment, Obstacle, Seating }
 import ./takings { Turn }
@@ -117,7 +118,7 @@ fn knock_on(day: Day, now: Str, seating: Seating, free_in: Str, busy_in: Str) ->
 }
 
 fn count_lines(day: Day, now: Str, old_pick: Counts, new_pick: Counts) -> List<Text> {
-  sources = causes.deciding_sources(old_pick, new_pick).map(source => label(source))
+  sources = counts.deciding_sources(old_pick, new_pick).map(source => label(source))
   var lines: List<Text> = ["Turn counts at {now}: {sources.join(", ")}."]
   lines.append(breakdown(day, old_pick))
   lines.append(breakdown(day, new_pick))
