@@ -26,3 +26,19 @@ pub fn seatings(day: Day, salon: Salon) -> List<Text> {
     "{day.technicians[seating.technician].name} {clock(seating.ticket.start)}"
   })
 }
+
+pub table Specialty | service: Str | minutes: Int | dollars: Int {
+  gel               | "Gel"        | 50           | 42
+  acrylic           | "Acrylic"    | 80           | 65
+}
+
+// The top of a day's file, for tests of the whole command. Mai does all three services.
+pub fn mais_salon(specialty: Specialty) -> Text {
+  """
+    service Polish: 15 min, $12, half turn
+    service Pedicure: 45 min, $38, full turn
+    service {specialty.service}: {specialty.minutes} min, ${specialty.dollars}, full turn
+    technician Mai: Polish, Pedicure, {specialty.service}
+
+    """
+}

@@ -1,5 +1,6 @@
 // These tests run the real main on a simulated machine.
 import server/scenarios { CommandResult, run_command, write_file }
+import ./helpers { mais_salon }
 import ./old_book { OldBook }
 
 const morning = """
@@ -176,25 +177,20 @@ test "a wrong answer from Python exits with 4, and prints no report" with scenar
   })
 }
 
-const opening = """
-  service Polish: 15 min, $12, half turn
-  service Pedicure: 45 min, $38, full turn
-  service Acrylic: 80 min, $65, full turn
-  technician Mai: Polish, Pedicure, Acrylic
+const pedicure_before_lunch = mais_salon(:acrylic) + """
   technician Linh: Polish, Pedicure
   09:50 in Mai
   09:55 in Linh
-
-  """
-
-const pedicure_before_lunch = """
   12:00 break Mai
   12:30 back Mai
   11:25 walk-in Ana: Pedicure
   12:30 walk-in Bea: Polish, asks for Mai, waits 10 min
   """
 
-const several_breaks = """
+const several_breaks = mais_salon(:acrylic) + """
+  technician Linh: Polish, Pedicure
+  09:50 in Mai
+  09:55 in Linh
   12:00 break Mai
   12:30 back Mai
   12:15 break Linh
@@ -208,9 +204,10 @@ const several_breaks = """
   13:20 walk-in Bea: Polish, waits 10 min
   """
 
-fn expect_printed(options: Str, events: Str, stdout: Str, after: Str = opening) {
+// The tests of each rule use this to check all that the command prints for a day's file.
+pub fn expect_printed(options: Str, day: Str, stdout: Str) {
   with_tool(() => {
-    write_file("day", after + events)
+    write_file("day", day)
     expect run_command("{options} day") == CommandResult { stdout }
   })
 }
@@ -267,13 +264,16 @@ test "the sheet shows a moved break, and the request that waited for it" with sc
 }
 
 test "the end of a shift loses a request, which has a knock-on" with scenarios {
-  events = """
+  day = mais_salon(:acrylic) + """
+    technician Linh: Polish, Pedicure
+    09:50 in Mai
+    09:55 in Linh
     18:00 out Mai
     19:00 out Linh
     17:30 walk-in Ana: Pedicure, asks for Mai, waits 5 min
     17:45 walk-in Bea: Polish
     """
-  expect_printed("--protect 0", events, """
+  expect_printed("--protect 0", day, """
     2 customers: 0 the same in both books, 2 in different hands, 0 only at a different time.
 
     TAKINGS
@@ -315,13 +315,16 @@ test "the end of a shift loses a request, which has a knock-on" with scenarios {
 }
 
 test "a change in the chair moves a break, which makes an appointment late" with scenarios {
-  events = """
+  day = mais_salon(:acrylic) + """
+    technician Linh: Polish, Pedicure
+    09:50 in Mai
+    09:55 in Linh
     12:00 break Mai
     12:30 back Mai
     11:40 walk-in Ana: Polish, changes to Acrylic after 5 min
     13:15 appointment Bea: Pedicure, with Mai, waits 30 min
     """
-  expect_printed("--protect 0", events, """
+  expect_printed("--protect 0", day, """
     2 customers: 1 the same in both books, 0 in different hands, 1 only at a different time.
 
     TAKINGS
@@ -356,13 +359,16 @@ test "a change in the chair moves a break, which makes an appointment late" with
 }
 
 test "a break isn't moved into an appointment for a walk-in" with scenarios {
-  events = """
+  day = mais_salon(:acrylic) + """
+    technician Linh: Polish, Pedicure
+    09:50 in Mai
+    09:55 in Linh
     12:00 break Mai
     12:30 back Mai
     11:25 walk-in Ana: Pedicure
     12:35 appointment Bea: Polish, with Mai
     """
-  expect_printed("--protect 15", events, """
+  expect_printed("--protect 15", day, """
     2 customers: 1 the same in both books, 1 in different hands, 0 only at a different time.
 
     TAKINGS
@@ -449,23 +455,15 @@ test "a break that's moved past clocking out loses those minutes" with scenarios
     """)
 }
 
-const mai_and_her_services = """
-  service Polish: 15 min, $12, half turn
-  service Pedicure: 45 min, $38, full turn
-  service Gel: 50 min, $42, full turn
-  technician Mai: Polish, Pedicure, Gel
-
-  """
-
 test "a last call moves a break, which delays the next customer" with scenarios {
-  events = """
+  day = mais_salon(:gel) + """
     09:00 in Mai
     12:00 break Mai
     12:30 back Mai
     11:25 walk-in Ana: Pedicure, waits 20 min
     12:35 walk-in Bea: Polish, waits 30 min
     """
-  printed = """
+  expect_printed("--protect 0 --last-call", day, """
     2 customers: 0 the same in both books, 0 in different hands, 2 only at a different time.
 
     TAKINGS
@@ -502,12 +500,11 @@ test "a last call moves a break, which delays the next customer" with scenarios 
                 At 12:35 Mai was on her 12:00 break, moved to 12:30-13:00.
       Takings:  no change
 
-    """
-  expect_printed("--protect 0 --last-call", events, printed, after: mai_and_her_services)
+    """)
 }
 
 test "the sheet has no mark for a last call" with scenarios {
-  events = """
+  day = mais_salon(:gel) + """
     09:00 in Mai
     12:00 break Mai
     12:30 back Mai
@@ -515,7 +512,7 @@ test "the sheet has no mark for a last call" with scenarios {
     11:45 walk-in Bea: Polish, waits 10 min
     13:00 appointment Carla: Gel, with Mai
     """
-  printed = """
+  expect_printed("--protect 0 --last-call --sheet", day, """
     Customer  Came   For       Old book         New book
     #1 Ana    11:25  Pedicure  11:25-12:10 Mai  11:45-12:30 Mai
     #2 Bea    11:45  Polish    not served       not served
@@ -527,12 +524,11 @@ test "the sheet has no mark for a last call" with scenarios {
     Breaks  Old book     New book
     Mai     12:00-12:30  12:30-13:00
 
-    """
-  expect_printed("--protect 0 --last-call --sheet", events, printed, after: mai_and_her_services)
+    """)
 }
 
 test "there's no last call if someone comes free in her last minute" with scenarios {
-  events = """
+  day = mais_salon(:gel) + """
     technician Linh: Polish, Pedicure, Gel
     09:00 in Mai
     09:05 in Linh
@@ -541,7 +537,7 @@ test "there's no last call if someone comes free in her last minute" with scenar
     11:00 appointment Ana: Pedicure, with Linh
     11:25 walk-in Bea: Pedicure, waits 20 min
     """
-  printed = """
+  expect_printed("--protect 0 --last-call", day, """
     2 customers: 1 the same in both books, 1 in different hands, 0 only at a different time.
 
     TAKINGS
@@ -572,12 +568,11 @@ test "there's no last call if someone comes free in her last minute" with scenar
                 Starting at 11:25, Mai would finish at 12:10, and stops at 12:00.
       Takings:  Mai -$38.00, Linh +$38.00
 
-    """
-  expect_printed("--protect 0 --last-call", events, printed, after: mai_and_her_services)
+    """)
 }
 
 test "the counts explain a last call that went to someone else" with scenarios {
-  events = """
+  day = mais_salon(:gel) + """
     technician Linh: Polish, Pedicure, Gel
     09:00 in Mai
     09:05 in Linh
@@ -588,7 +583,7 @@ test "the counts explain a last call that went to someone else" with scenarios {
     10:00 walk-in Ana: Polish
     11:30 walk-in Bea: Pedicure, waits 0 min, changes to Gel after 10 min
     """
-  printed = """
+  expect_printed("--protect 0 --last-call", day, """
     2 customers: 1 the same in both books, 1 in different hands, 0 only at a different time.
 
     TAKINGS
@@ -622,12 +617,11 @@ test "the counts explain a last call that went to someone else" with scenarios {
                 The old book's tie went to Mai, who clocked in first.
       Takings:  Mai -$42.00, Linh +$42.00
 
-    """
-  expect_printed("--protect 0 --last-call", events, printed, after: mai_and_her_services)
+    """)
 }
 
 test "a last call doesn't move a break into an appointment" with scenarios {
-  events = """
+  day = mais_salon(:gel) + """
     09:00 in Mai
     12:00 break Mai
     12:30 back Mai
@@ -635,7 +629,7 @@ test "a last call doesn't move a break into an appointment" with scenarios {
     11:50 walk-in Bea: Polish, waits 0 min
     12:59 appointment Carla: Gel, with Mai
     """
-  printed = """
+  expect_printed("--protect 0 --last-call", day, """
     3 customers: 1 the same in both books, 2 in different hands, 0 only at a different time.
 
     TAKINGS
@@ -672,12 +666,11 @@ test "a last call doesn't move a break into an appointment" with scenarios {
                 At 11:50 Mai was free in the new book, but had that customer in the old.
       Takings:  Mai +$12.00, the salon +$12.00
 
-    """
-  expect_printed("--protect 0 --last-call", events, printed, after: mai_and_her_services)
+    """)
 }
 
 test "a last call doesn't run past a stop that can't move" with scenarios {
-  events = """
+  day = mais_salon(:gel) + """
     technician Linh: Polish, Pedicure, Gel
     09:00 in Mai
     09:05 in Linh
@@ -687,7 +680,7 @@ test "a last call doesn't run past a stop that can't move" with scenarios {
     16:30 walk-in Ana: Pedicure, waits 0 min
     16:35 walk-in Bea: Pedicure, waits 0 min
     """
-  printed = """
+  expect_printed("--protect 10 --last-call", day, """
     2 customers: 0 the same in both books, 2 in different hands, 0 only at a different time.
 
     TAKINGS
@@ -725,19 +718,18 @@ test "a last call doesn't run past a stop that can't move" with scenarios {
                 Starting at 16:35, Linh would finish at 17:20, and stops at 17:00.
       Takings:  Linh -$38.00, the salon -$38.00
 
-    """
-  expect_printed("--protect 10 --last-call", events, printed, after: mai_and_her_services)
+    """)
 }
 
 test "a last call doesn't move a break past clocking out" with scenarios {
-  events = """
+  day = mais_salon(:gel) + """
     09:00 in Mai
     17:00 break Mai
     17:30 back Mai
     17:50 out Mai
     16:25 walk-in Ana: Pedicure, waits 20 min
     """
-  printed = """
+  expect_printed("--protect 0 --last-call", day, """
     1 customer: 0 the same in both books, 1 in different hands, 0 only at a different time.
 
     TAKINGS
@@ -767,12 +759,11 @@ test "a last call doesn't move a break past clocking out" with scenarios {
                 Starting at 16:25, Mai would finish at 17:10, and stops at 17:00.
       Takings:  Mai -$38.00, the salon -$38.00
 
-    """
-  expect_printed("--protect 0 --last-call", events, printed, after: mai_and_her_services)
+    """)
 }
 
 test "a request that neither book counted isn't a reason" with scenarios {
-  events = """
+  day = """
     service Pedicure: 45 min, $38, full turn
     technician Mai: Pedicure
     technician Kim: Pedicure
@@ -785,7 +776,7 @@ test "a request that neither book counted isn't a reason" with scenarios {
     12:00 appointment Fay: Pedicure, with Kim
     14:00 walk-in Dee: Pedicure
     """
-  printed = """
+  expect_printed("", day, """
     6 customers: 1 the same in both books, 3 in different hands, 2 only at a different time.
 
     TAKINGS
@@ -845,12 +836,11 @@ test "a request that neither book counted isn't a reason" with scenarios {
                 At 12:00 Kim was free in the new book, but had that customer in the old.
       Takings:  no change
 
-    """
-  expect_printed("", events, printed, after: "")
+    """)
 }
 
 test "a change is only in the count of the technician who had it in the new book" with scenarios {
-  events = """
+  day = """
     service Polish: 15 min, $12, half turn
     service Pedicure: 45 min, $38, full turn
     service Acrylic: 80 min, $65, full turn
@@ -862,7 +852,7 @@ test "a change is only in the count of the technician who had it in the new book
     10:20 walk-in Bea: Polish, changes to Pedicure after 5 min
     12:00 walk-in Cy: Pedicure
     """
-  printed = """
+  expect_printed("", day, """
     3 customers: 1 the same in both books, 2 in different hands, 0 only at a different time.
 
     TAKINGS
@@ -901,27 +891,18 @@ test "a change is only in the count of the technician who had it in the new book
                   -½ earlier differences
       Takings:  Kim -$38.00, Mai +$38.00
 
-    """
-  expect_printed("", events, printed, after: "")
+    """)
 }
 
-const mai_with_acrylics = """
-  service Polish: 15 min, $12, half turn
-  service Pedicure: 45 min, $38, full turn
-  service Acrylic: 80 min, $65, full turn
-  technician Mai: Polish, Pedicure, Acrylic
-
-  """
-
 test "a last call doesn't cost her a break and keep her late" with scenarios {
-  events = """
+  day = mais_salon(:acrylic) + """
     09:00 in Mai
     17:30 break Mai
     17:45 back Mai
     18:00 out Mai
     17:29 walk-in Ana: Acrylic, waits 0 min
     """
-  printed = """
+  expect_printed("--protect 0 --last-call", day, """
     1 customer: 0 the same in both books, 1 in different hands, 0 only at a different time.
 
     TAKINGS
@@ -951,13 +932,12 @@ test "a last call doesn't cost her a break and keep her late" with scenarios {
                 Starting at 17:29, Mai would be back at 19:04, and clocks out at 18:00.
       Takings:  Mai -$65.00, the salon -$65.00
 
-    """
-  expect_printed("--protect 0 --last-call", events, printed, after: mai_with_acrylics)
+    """)
 }
 
 test "a walk-in's moved break may end at the very minute of out, and an appointment's later"
     with scenarios {
-  events = """
+  day = mais_salon(:acrylic) + """
     technician Kim: Polish, Pedicure, Acrylic
     technician Rosa: Pedicure
     09:00 in Mai
@@ -975,7 +955,7 @@ test "a walk-in's moved break may end at the very minute of out, and an appointm
     17:00 walk-in Ana: Pedicure, waits 0 min
     17:05 appointment Eve: Pedicure, with Rosa
     """
-  printed = """
+  expect_printed("--sheet --protect 15", day, """
     Customer  Came   For       Old book          New book
     #1 Ana    17:00  Pedicure  17:00-17:45 Mai   17:00-17:45 Kim
     #2 Eve    17:05  Pedicure  17:05-17:50 Rosa  17:05-17:50 Rosa
@@ -990,12 +970,11 @@ test "a walk-in's moved break may end at the very minute of out, and an appointm
     Kim     17:30-17:45  17:45-18:00
     Rosa    17:30-17:45  17:50-18:05
 
-    """
-  expect_printed("--sheet --protect 15", events, printed, after: mai_with_acrylics)
+    """)
 }
 
 test "a last call doesn't push a second break into an appointment" with scenarios {
-  events = """
+  day = mais_salon(:acrylic) + """
     09:00 in Mai
     12:00 break Mai
     12:30 back Mai
@@ -1004,7 +983,7 @@ test "a last call doesn't push a second break into an appointment" with scenario
     11:59 walk-in Ana: Pedicure, waits 0 min
     13:15 appointment Eve: Acrylic, with Mai, waits 10 min
     """
-  printed = """
+  expect_printed("--protect 0 --last-call", day, """
     2 customers: 1 the same in both books, 1 in different hands, 0 only at a different time.
 
     TAKINGS
@@ -1034,12 +1013,11 @@ test "a last call doesn't push a second break into an appointment" with scenario
                 Starting at 11:59, Mai would be back at 13:29, and #2 Eve is booked for 13:15.
       Takings:  Mai -$38.00, the salon -$38.00
 
-    """
-  expect_printed("--protect 0 --last-call", events, printed, after: mai_with_acrylics)
+    """)
 }
 
 test "a moved break that ends at the next one's punch doesn't push it" with scenarios {
-  events = """
+  day = mais_salon(:acrylic) + """
     09:00 in Mai
     12:00 break Mai
     12:30 back Mai
@@ -1048,7 +1026,7 @@ test "a moved break that ends at the next one's punch doesn't push it" with scen
     11:45 walk-in Ana: Pedicure, waits 0 min
     13:10 appointment Eve: Acrylic, with Mai, waits 10 min
     """
-  printed = """
+  expect_printed("--sheet --protect 0 --last-call", day, """
     Customer  Came   For       Old book         New book
     #1 Ana    11:45  Pedicure  11:45-12:30 Mai  11:45-12:30 Mai
     #2 Eve    13:10  Acrylic   13:15-14:35 Mai  13:15-14:35 Mai
@@ -1060,6 +1038,5 @@ test "a moved break that ends at the next one's punch doesn't push it" with scen
     Mai     12:00-12:30  12:30-13:00
     Mai     13:00-13:15  13:00-13:15
 
-    """
-  expect_printed("--sheet --protect 0 --last-call", events, printed, after: mai_with_acrylics)
+    """)
 }
