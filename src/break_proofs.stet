@@ -101,7 +101,7 @@ proof fn looking_ahead_is_enough(day: Day, salon: Salon, last_calls: Set<Size>) 
       every end: Int {
         every at, rest in station.time_off.breaks {
           if ticket.end <= end and rules.was_moved_for(station, rest, ticket) {
-            rules.back_at(day, salon.protect, id, ticket.start, end) is some(back)
+            rules.back_at(day, salon.protection, id, ticket.start, end) is some(back)
               and rest.start + rest.minutes <= back
           }
         }

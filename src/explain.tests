@@ -1,16 +1,11 @@
-import ./day { Minutes }
-import ./helpers { opening_with }
+import ./helpers { last_calls, opening_with, protect }
 import ./replay
 import ./takings
+import ./time_off { Protection }
 
-fn explained(
-  visit_id: Size,
-  events: [Str],
-  protect: Minutes? = none,
-  gives_last_calls: Bool = false,
-) -> Text {
+fn explained(visit_id: Size, events: [Str], protection: Protection? = none) -> Text {
   day = opening_with(events)
-  differing = takings.turns(day, replay.play(day, protect, gives_last_calls))[visit_id]
+  differing = takings.turns(day, replay.play(day, protection))[visit_id]
   turn(day, differing, differing.parting else panic("the books agree"))
 }
 
@@ -140,7 +135,7 @@ test "of the reasons why the old book's pick couldn't be used, the first is give
     "11:00 walk-in Ana: Gel, asks for Linh",
     obstacles[first..].map(((_, event)) => event).join("\n"),
   ]
-  expect explained(1, events, protect: 5).contains("Why:      {obstacles[first].0}\n")
+  expect explained(1, events, protect(5)).contains("Why:      {obstacles[first].0}\n")
 }
 
 const lunch = "12:00 break Linh\n12:30 back Linh"
@@ -158,17 +153,17 @@ test "at a last call, a stop that didn't limit it gives way to the next explanat
     ("", "Turn counts at 11:45: half turns."),
   )
   events = [lunch, mais_lunch, "09:00 walk-in Xia: Polish", leaving, event]
-  expect explained(1, events, protect: 0, gives_last_calls: true).contains("Why:      {why}\n")
+  expect explained(1, events, last_calls()).contains("Why:      {why}\n")
 }
 
 test "a break is still the explanation in her last minute, if she needed no last call" {
-  expect explained(0, [lunch, leaving], protect: 0, gives_last_calls: true)
+  expect explained(0, [lunch, leaving], last_calls())
     .contains("New book: Mai at 11:45, $40.00\n  Why:      Upcoming break.\n")
 }
 
 test "a last call is marked in the new book, right after the time" {
   events = [lunch, "11:25 walk-in Ana: Acrylic, waits 20 min, changes to Gel after 5 min"]
-  expect explained(0, events, protect: 0, gives_last_calls: true) == """
+  expect explained(0, events, last_calls()) == """
     #1 Ana, 11:25 walk-in, Acrylic
       Old book: Linh at 11:25, changed to Gel, $40.00
       New book: Linh at 11:45 (last call), changed to Gel, $40.00

@@ -1,6 +1,7 @@
-import ./day { Day, clock }
+import ./day { Day, Minutes, clock }
 import ./day_file
 import ./salon { Salon }
+import ./time_off { Protection }
 
 // A small salon in which only Linh does acrylics.
 pub const staff = """
@@ -17,6 +18,14 @@ pub fn day_of(events: [Str]) -> Day { day_file.parse(staff + events.join("\n")) 
 // Linh and then Mai clock in at 09:00.
 pub fn opening_with(events: [Str]) -> Day {
   day_of(["09:00 in Linh\n09:00 in Mai", events.join("\n")])
+}
+
+// What `--protect N` asks for.
+pub fn protect(leeway: Minutes) -> Protection { Protection { leeway } }
+
+// What `--protect N --last-call` asks for.
+pub fn last_calls(leeway: Minutes = 0) -> Protection {
+  Protection { leeway, gives_last_calls: true }
 }
 
 // Says who had each customer and when, as in "Linh 09:00".

@@ -1,6 +1,6 @@
 // Who gets a customer with `--last-call`.
 import ./day { Minutes }
-import ./helpers { opening_with, seatings }
+import ./helpers { last_calls, opening_with, protect, seatings }
 import ./replay
 import ./report
 import ./takings
@@ -10,7 +10,7 @@ const mais_lunch = "12:00 break Mai\n12:30 back Mai"
 
 fn with_last_calls(events: [Str], leeway: Minutes = 0) -> List<Text> {
   day = opening_with(events)
-  seatings(day, replay.play(day, leeway, gives_last_calls: true).new)
+  seatings(day, replay.play(day, last_calls(leeway)).new)
 }
 
 test "a last call comes in her last minute, and can't move a break that has begun" {
@@ -26,7 +26,7 @@ test "a last call comes in her last minute, and can't move a break that has begu
 
 test "there's no last call without the option" {
   day = opening_with([lunch, "11:25 walk-in Ana: Acrylic, waits 20 min"])
-  expect seatings(day, replay.play(day, 0).new) == ["nobody"]
+  expect seatings(day, replay.play(day, protect(0)).new) == ["nobody"]
 }
 
 test "a last call comes at her place in line" {
@@ -109,7 +109,7 @@ test "a later break that a last call pushes has to end by her next appointment" 
 
 test "the mark alone doesn't make a turn differ" {
   day = opening_with([lunch, "11:45 walk-in Ana: Acrylic, waits 0 min"])
-  turns = takings.turns(day, replay.play(day, 0, gives_last_calls: true))
+  turns = takings.turns(day, replay.play(day, last_calls()))
   expect turns[0].is_last_call
 
   text = report.comparison(day, turns)

@@ -10,7 +10,7 @@ pub data LostTime { old: Totals, new: Totals }
 
 // Returns none unless the day was played with `--protect`.
 pub fn of_salon(day: Day, replay: Replay) -> LostTime? {
-  if replay.new.protect is none { return none }
+  if replay.new.protection is none { return none }
 
   var lost = LostTime { old: Totals {}, new: Totals {} }
   for id, station in replay.new.stations {

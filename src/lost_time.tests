@@ -1,9 +1,9 @@
-import ./helpers { opening_with }
+import ./helpers { opening_with, protect }
 import ./replay
 
 fn lost_on(events: [Str]) -> LostTime? {
   day = opening_with(events)
-  of_salon(day, replay.play(day, 0))
+  of_salon(day, replay.play(day, protect(0)))
 }
 
 test "a moved break only loses the minutes in which she's clocked out" {

@@ -10,6 +10,7 @@ import ./replay
 import ./report
 import ./sheet
 import ./takings
+import ./time_off { Protection }
 
 // Replays a nail salon's day through the old turn book and the new one, and explains each turn that
 // differs.
@@ -26,7 +27,9 @@ type Failure { exit_code: u8, message: Text }
 
 fn output_for(text: Str, options: Options) -> Text {
   day = day_file.parse(text)
-  played = replay.play(day, options.protect, options.last_call)
+  protection =
+    options.protect.map(leeway => Protection { leeway, gives_last_calls: options.last_call })
+  played = replay.play(day, protection)
   if options.sheet { return sheet.both_books(day, played) }
   report.comparison(day, takings.turns(day, played), lost_time.of_salon(day, played))
 }

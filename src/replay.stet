@@ -4,12 +4,13 @@ part break_proofs, replay_proofs
 
 import ./attendance
 import ./causes { Parting }
-import ./day { Day, Minute, Minutes, Visit, minutes_per_day }
+import ./day { Day, Minute, Visit, minutes_per_day }
 import ./old_book { Tally, TurnBook }
 import ./old_turns
 import ./row { Ticket }
 import ./rules
 import ./salon { Appointment, Offer, Salon, Station, is_booked }
+import ./time_off { Protection }
 
 // `partings` has each visit that the books didn't give to the same technician at the same time.
 // `last_calls` has each visit that the new book seated at a last call.
@@ -33,8 +34,8 @@ type Desk {
   arrivals_done: Size = 0,
 }
 
-// With `protect`, the new book honors time off, and lets a walk-in run that far past a stop.
-pub fn play(day: Day, protect: Minutes? = none, gives_last_calls: Bool = false) -> Replay {
+// The new book only honors time off if it's given `protection`, and the old book never does.
+pub fn play(day: Day, protection: Protection? = none) -> Replay {
   // In neither book is a technician given a customer on a break or while clocked out, or one whose
   // service she doesn't do, or one who asked for or booked someone else.
   claim if succeeds {
@@ -62,10 +63,10 @@ pub fn play(day: Day, protect: Minutes? = none, gives_last_calls: Bool = false) 
       and rules.has_true_tickets(day, result.new, 23 * 60 + 59 + 24 * 60)
   }
 
-  // With `protect`, the new book gives each break whole, with no customer, and as soon as it can. A
-  // walk-in neither runs too far past a stop, nor would have her back too late from a break.
+  // With `protection`, the new book gives each break whole, with no customer, and as soon as it
+  // can. A walk-in neither runs too far past a stop, nor would have her back too late from a break.
   claim if succeeds {
-    result.new.protect == protect and rules.lists_every_break(day, result.new)
+    result.new.protection == protection and rules.lists_every_break(day, result.new)
   }
 
   claim if succeeds { rules.keeps_breaks_clear(result.new) }
@@ -79,7 +80,6 @@ pub fn play(day: Day, protect: Minutes? = none, gives_last_calls: Bool = false) 
 
   // There are only last calls if they were asked for, and none takes a customer from someone who
   // could have had her without it.
-  claim if succeeds { result.new.gives_last_calls == gives_last_calls }
   claim if succeeds {
     rules.needs_every_last_call(day, result.new, result.last_calls)
   }
@@ -89,13 +89,13 @@ pub fn play(day: Day, protect: Minutes? = none, gives_last_calls: Bool = false) 
 
   var desk = Desk {
     book: TurnBook.open(day.technicians),
-    replay: Replay { old: Salon(day), new: Salon(day, protect, gives_last_calls) },
+    replay: Replay { old: Salon(day), new: Salon(day, protection) },
   }
 
   for now in 0..minutes_per_day {
     invariant desk.replay.is_sound(day, now) and desk.replay.has_no_ticket_after(now - 1)
     invariant desk.replay.has_true_tickets(day, now - 1)
-    invariant desk.replay.new.protect == protect
+    invariant desk.replay.new.protection == protection
       and all_have_settled_breaks(desk.replay.new, now - 1)
     invariant desk.has_floor_at(day, now - 1)
     invariant desk.has_greeted(day, now - 1) and desk.has_line_at(day, now)
@@ -112,7 +112,7 @@ pub fn play(day: Day, protect: Minutes? = none, gives_last_calls: Bool = false) 
   for now in minutes_per_day..2 * minutes_per_day {
     invariant desk.replay.is_sound(day, now) and desk.replay.has_no_ticket_after(now - 1)
     invariant desk.replay.has_true_tickets(day, now - 1)
-    invariant desk.replay.new.protect == protect
+    invariant desk.replay.new.protection == protection
       and all_have_settled_breaks(desk.replay.new, now - 1)
 
     desk.replay.change_services(day, now)
@@ -304,7 +304,8 @@ fn Desk.ask_new_book(self, day: Day, visit_id: Size, now: Minute) -> (Size?, Off
   }
 
   pick = @pick_by_new_book(day, visit_id, now, :usual)
-  if pick is none and @replay.new.gives_last_calls and day.visits[visit_id].leaves() == now {
+  gives_last_calls = @replay.new.protection?.gives_last_calls else false
+  if pick is none and gives_last_calls and day.visits[visit_id].leaves() == now {
     return (@pick_by_new_book(day, visit_id, now, :last_call), :last_call)
   }
 

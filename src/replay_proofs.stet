@@ -129,9 +129,7 @@ spec fn continues(day: Day, later: Salon, earlier: Salon, now: Int) -> Bool {
     }
   }
 
-  keeps_options =
-    later.protect == earlier.protect and later.gives_last_calls == earlier.gives_last_calls
-  keeps_seatings and keeps_options and every id: Size {
+  keeps_seatings and later.protection == earlier.protection and every id: Size {
     every minute in 0..=now {
       rules.halves_by(later, id, minute) == rules.halves_by(earlier, id, minute)
         and rules.was_on_break(later, id, minute) == rules.was_on_break(earlier, id, minute)
@@ -207,12 +205,12 @@ spec fn is_fair_pick(
 ) -> Bool {
   visit = day.visits.get(visit_id) else return false
   end = now + visit.service.minutes
-  ready = rules.ready_again(day, salon.protect, technician, now, end)
+  ready = rules.ready_again(day, salon.protection, technician, now, end)
   rules.has_fewest_turns(day, salon, technician, visit_id, now, offer)
     and (offer is :usual or rules.needed_last_call(day, salon, technician, visit_id, now))
     and (visit.kind is :appointment(_)
-      or not (rules.overruns_stop(day, salon.protect, technician, now, end, offer)
-        or rules.is_back_after_out(day, salon.protect, technician, now, end)
+      or not (rules.overruns_stop(day, salon.protection, technician, now, end, offer)
+        or rules.is_back_after_out(day, salon.protection, technician, now, end)
         or rules.is_booked_before(day, salon, technician, ready, now + 1)))
 }
 

@@ -5,7 +5,7 @@ import ./day { Day, Minute, Minutes, Punch, Technician, Visit }
 import ./replay { Replay }
 import ./row { Ticket }
 import ./salon { Offer, Salon, Station, after_change }
-import ./time_off { Break }
+import ./time_off { Break, Protection }
 
 // Whether her latest punch by this minute put her to work.
 pub spec fn is_working(punches: [Punch], technician: Size, minute: Int) -> Bool {
@@ -152,8 +152,13 @@ pub spec fn is_her_break(day: Day, technician: Size, rest: Break) -> Bool {
 }
 
 // With `--protect`, these are all of her breaks that end with `back`, each at its full length.
-pub spec fn are_her_breaks(day: Day, protect: Minutes?, technician: Size, breaks: [Break]) -> Bool {
-  if protect is none { return breaks.is_empty() }
+pub spec fn are_her_breaks(
+  day: Day,
+  protection: Protection?,
+  technician: Size,
+  breaks: [Break],
+) -> Bool {
+  if protection is none { return breaks.is_empty() }
 
   are_hers = every rest in breaks { is_her_break(day, technician, rest) }
   are_hers and every at, punch in day.punches {
@@ -165,7 +170,7 @@ pub spec fn are_her_breaks(day: Day, protect: Minutes?, technician: Size, breaks
 
 pub spec fn lists_every_break(day: Day, salon: Salon) -> Bool {
   every id, station in salon.stations {
-    are_her_breaks(day, salon.protect, id, station.time_off.breaks)
+    are_her_breaks(day, salon.protection, id, station.time_off.breaks)
   }
 }
 
@@ -220,13 +225,13 @@ pub spec fn stop_after(day: Day, technician: Size, minute: Int) -> Int? {
 // break that ends with `back` is no limit.
 pub spec fn overruns_stop(
   day: Day,
-  protect: Minutes?,
+  protection: Protection?,
   technician: Size,
   start: Int,
   end: Int,
   offer: Offer,
 ) -> Bool {
-  protect is some(leeway)
+  protection?.leeway is some(leeway)
     and stop_after(day, technician, start) is some(at)
     and end > day.punches[at].time + leeway
     and (offer is :usual or break_length(day, at) is none)
@@ -249,29 +254,35 @@ pub spec fn back_by(day: Day, technician: Size, start: Int, end: Int, count: Int
   }
 }
 
-pub spec fn back_at(day: Day, protect: Minutes?, technician: Size, start: Int, end: Int) -> Int? {
-  if protect is none { none } else { back_by(day, technician, start, end, day.punches.size) }
+pub spec fn back_at(
+  day: Day,
+  protection: Protection?,
+  technician: Size,
+  start: Int,
+  end: Int,
+) -> Int? {
+  if protection is none { none } else { back_by(day, technician, start, end, day.punches.size) }
 }
 
 // When a service would be over, along with any breaks that it would move.
 pub spec fn ready_again(
   day: Day,
-  protect: Minutes?,
+  protection: Protection?,
   technician: Size,
   start: Int,
   end: Int,
 ) -> Int {
-  back_at(day, protect, technician, start, end) else end
+  back_at(day, protection, technician, start, end) else end
 }
 
 pub spec fn is_back_after_out(
   day: Day,
-  protect: Minutes?,
+  protection: Protection?,
   technician: Size,
   start: Int,
   end: Int,
 ) -> Bool {
-  back_at(day, protect, technician, start, end) is some(back)
+  back_at(day, protection, technician, start, end) is some(back)
     and clocks_out_before(day, technician, back, start)
 }
 
@@ -286,19 +297,21 @@ pub spec fn could_have_taken(
 ) -> Bool {
   visit = day.visits.get(visit_id) else return false
   end = minute + visit.service.minutes
-  ready = ready_again(day, salon.protect, technician, minute, end)
+  ready = ready_again(day, salon.protection, technician, minute, end)
   suits(day, technician, visit, minute)
     and not was_on_break(salon, technician, minute)
     and not was_busy(day, salon, technician, minute, place_in_line(day, visit_id))
     and (visit.kind is :appointment(_)
       or not (is_booked_before(day, salon, technician, ready, minute)
-        or is_back_after_out(day, salon.protect, technician, minute, end)
-        or overruns_stop(day, salon.protect, technician, minute, end, offer)))
+        or is_back_after_out(day, salon.protection, technician, minute, end)
+        or overruns_stop(day, salon.protection, technician, minute, end, offer)))
 }
 
 // Whether she gets a last call in this minute, if nobody can take her as usual.
 pub spec fn is_due_last_call(salon: Salon, visit: Visit, minute: Int) -> Bool {
-  salon.gives_last_calls and is_present(visit, minute) and not would_stay(visit, minute + 1)
+  salon.protection?.gives_last_calls == true
+    and is_present(visit, minute)
+    and not would_stay(visit, minute + 1)
 }
 
 // Whether a customer waited through a minute in which some technician could have taken her, or left
@@ -343,11 +356,11 @@ pub spec fn leaves_time_for_stops(day: Day, salon: Salon, last_calls: Set<Size>)
     if salon.seating(visit_id) is some(seated) and visit.kind is not :appointment(_) {
       start = seated.ticket.start
       end = start + visit.service.minutes
-      ready = ready_again(day, salon.protect, seated.technician, start, end)
+      ready = ready_again(day, salon.protection, seated.technician, start, end)
       offer = offer_taken(last_calls, visit_id)
-      not overruns_stop(day, salon.protect, seated.technician, start, end, offer)
+      not overruns_stop(day, salon.protection, seated.technician, start, end, offer)
         and not is_booked_before(day, salon, seated.technician, ready, start + 1)
-        and not is_back_after_out(day, salon.protect, seated.technician, start, end)
+        and not is_back_after_out(day, salon.protection, seated.technician, start, end)
     }
   }
 }
@@ -436,7 +449,7 @@ pub spec fn needed_last_call(
     and had_nobody(day, salon, visit_id, minute, :usual)
     and overruns_stop(
       day,
-      salon.protect,
+      salon.protection,
       technician,
       minute,
       minute + visit.service.minutes,

@@ -1,8 +1,8 @@
 // The salon floor as one book runs it, and the new book's rule for whose turn it is.
-import ./day { Day, Minute, Minutes, Technician, Visit }
+import ./day { Day, Minute, Technician, Visit }
 import ./row { Row, Ticket }
 import ./rules
-import ./time_off { Break, Stop, TimeOff }
+import ./time_off { Break, Protection, Stop, TimeOff }
 
 pub data Appointment { visit: Size, time: Minute }
 
@@ -121,11 +121,10 @@ data Place { technician: Size, position: Size }
 
 pub data Seating { technician: Size, ticket: Ticket }
 
-// `protect` is none in a book that doesn't honor time off.
+// `protection` is none in a book that doesn't honor time off.
 pub type Salon {
   pub readonly stations: List<Station>,
-  pub readonly protect: Minutes?,
-  pub readonly gives_last_calls: Bool,
+  pub readonly protection: Protection?,
   places: Map<Size, Place> = Map(),
 }
   // A customer who has been seated has just one ticket, and her place leads to it. So she's counted
@@ -147,10 +146,9 @@ pub spec fn is_booked(day: Day, technician: Size, appointment: Appointment) -> B
     and visit.arrives == appointment.time
 }
 
-pub fn Salon.new(day: Day, protect: Minutes? = none, gives_last_calls: Bool = false) -> Salon {
+pub fn Salon.new(day: Day, protection: Protection? = none) -> Salon {
   claim result.has_staff_of(day)
-  claim result.protect == protect and result.has_time_off_of(day)
-  claim result.gives_last_calls == gives_last_calls
+  claim result.protection == protection and result.has_time_off_of(day)
   claim every station in result.stations {
     every rest in station.time_off.breaks { rest.start == rest.due }
   }
@@ -166,7 +164,7 @@ pub fn Salon.new(day: Day, protect: Minutes? = none, gives_last_calls: Bool = fa
   var stations = List.filled_by(day.technicians.size, id => Station {
     technician: day.technicians[id],
     row: Row(),
-    time_off: TimeOff(day, id, protect),
+    time_off: TimeOff(day, id, protection),
   })
 
   for visit_id, visit in day.visits {
@@ -182,7 +180,7 @@ pub fn Salon.new(day: Day, protect: Minutes? = none, gives_last_calls: Bool = fa
     }
   }
 
-  Salon { stations, protect, gives_last_calls }
+  Salon { stations, protection }
 }
 
 pub spec fn Salon.has_staff_of(self, day: Day) -> Bool {
@@ -192,11 +190,11 @@ pub spec fn Salon.has_staff_of(self, day: Day) -> Bool {
 
 pub spec fn Salon.has_time_off_of(self, day: Day) -> Bool {
   rules.lists_every_break(day, self)
-    and every id, station in @stations { station.time_off.has_stops_of(day, id, @protect) }
+    and every id, station in @stations { station.time_off.has_stops_of(day, id, @protection) }
 }
 
 pub spec fn Salon.has_same_time_off(self, before: Salon) -> Bool {
-  @protect == before.protect
+  @protection == before.protection
     and @stations.size == before.stations.size
     and every id, station in @stations { station.time_off == before.stations[id].time_off }
 }

@@ -29,7 +29,7 @@ pub fn both_books(day: Day, replay: Replay) -> Text {
   }
 
   var text = "{unicode.format_table(customers, [])}\n{unicode.format_table(counts, [])}"
-  if replay.new.protect is not none { text.add("\n{breaks_table(day, replay.new)}") }
+  if replay.new.protection is not none { text.add("\n{breaks_table(day, replay.new)}") }
   text
 }
 

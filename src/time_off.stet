@@ -2,6 +2,10 @@
 import ./day { Day, Minute, Minutes, Punch }
 import ./rules
 
+// How the new book honors time off. `leeway` is the N of `--protect N`: how far a walk-in or a
+// request may run past a stop. Without that option there's no Protection, and so no last calls.
+pub data Protection { leeway: Minutes, gives_last_calls: Bool = false }
+
 // A `break` or an `out`. A walk-in or a request that she takes before it has to end by `finish_by`.
 // It only has `break_minutes` if it's a break that ends with `back`.
 pub data Stop { time: Minute, finish_by: Int, ends_shift: Bool, break_minutes: Minutes? }
@@ -31,12 +35,12 @@ spec fn Break.comes_before(self, later: Break) -> Bool {
   @punch < later.punch and @due <= later.due and @start + @minutes <= later.start
 }
 
-pub fn TimeOff.new(day: Day, technician: Size, protect: Minutes?) -> TimeOff {
-  claim result.has_stops_of(day, technician, protect)
-  claim rules.are_her_breaks(day, protect, technician, result.breaks)
+pub fn TimeOff.new(day: Day, technician: Size, protection: Protection?) -> TimeOff {
+  claim result.has_stops_of(day, technician, protection)
+  claim rules.are_her_breaks(day, protection, technician, result.breaks)
   claim every rest in result.breaks { rest.start == rest.due }
 
-  leeway = protect else return TimeOff {}
+  leeway = protection?.leeway else return TimeOff {}
   var stops = List<Stop>(), breaks = List<Break>()
   for at, punch in day.punches {
     invariant every minute: Int {
@@ -105,8 +109,13 @@ spec fn has_outs_of(stops: [Stop], punches: [Punch], technician: Size) -> Bool {
 
 // Whether, in any minute, her next stop here is the one that the day's punches give, and so are her
 // `out`s and when she'd be back after any service.
-pub spec fn TimeOff.has_stops_of(self, day: Day, technician: Size, protect: Minutes?) -> Bool {
-  leeway = protect else return @stops.is_empty()
+pub spec fn TimeOff.has_stops_of(
+  self,
+  day: Day,
+  technician: Size,
+  protection: Protection?,
+) -> Bool {
+  leeway = protection?.leeway else return @stops.is_empty()
   has_next_stops = every minute: Int {
     @stops.first_where(stop => stop.time > minute)
       == if rules.stop_after(day, technician, minute) is some(at) {
@@ -118,7 +127,7 @@ pub spec fn TimeOff.has_stops_of(self, day: Day, technician: Size, protect: Minu
 
   has_next_stops and has_outs_of(@stops, day.punches, technician) and every start: Int {
     every end: Int {
-      back_from(@stops, start, end) == rules.back_at(day, protect, technician, start, end)
+      back_from(@stops, start, end) == rules.back_at(day, protection, technician, start, end)
     }
   }
 }

@@ -1,12 +1,12 @@
 import ./day_file { BadLine }
-import ./helpers { opening_with, seatings }
+import ./helpers { opening_with, protect, seatings }
 import ./replay
 import ./sheet
 import ./wording { span }
 
 fn protected(leeway: Minutes, events: [Str]) -> List<Text> {
   day = opening_with(events)
-  seatings(day, replay.play(day, leeway).new)
+  seatings(day, replay.play(day, protect(leeway)).new)
 }
 
 test "a walk-in or a request has to end within N minutes of her stop, to the minute" {
@@ -29,7 +29,8 @@ test "a punch in this very minute isn't her stop" {
 
 test "her stop doesn't limit an appointment or a change in the chair" {
   visit = each("appointment Ana: Gel, with Linh", "walk-in Ana: Polish, changes to Gel after 5 min")
-  seating = replay.play(opening_with(["12:00 out Linh", "11:45 {visit}"]), 0).new.seating(0)
+  seating =
+    replay.play(opening_with(["12:00 out Linh", "11:45 {visit}"]), protect(0)).new.seating(0)
   expect seating?.technician == 0 and seating?.ticket.end == 12 * 60 + 30
 }
 
@@ -45,7 +46,7 @@ test "being passed over for her stop costs no turn" {
 }
 
 fn linhs_breaks(events: [Str]) -> List<Text> {
-  salon = replay.play(opening_with(events), 0).new
+  salon = replay.play(opening_with(events), protect(0)).new
   salon.stations[0].time_off.breaks.map(rest => span(rest.start, rest.end()))
 }
 
@@ -91,7 +92,7 @@ test "a break that ends with out, or never, isn't moved or listed" {
     "12:30 walk-in Ana: Acrylic",
     "15:00 break Linh",
   ])
-  played = replay.play(day, 0)
+  played = replay.play(day, protect(0))
   expect seatings(day, played.new) == ["Linh 11:25", "Linh 12:30"]
   expect sheet.both_books(day, played).ends_with("\n\nBreaks  Old book  New book\n")
 }
@@ -104,7 +105,7 @@ test "breaks are still moved after midnight, as far as a day can push them" {
     "23:49 appointment Zoe: Marathon, with Kim",
     "23:50 break Kim\n23:59 back Kim\n23:59 break Kim\n23:59 back Kim",
   ])
-  expect sheet.both_books(day, replay.play(day, 0))
+  expect sheet.both_books(day, replay.play(day, protect(0)))
     .ends_with("Kim     23:50-23:59  47:49-47:58\nKim     23:59-23:59  47:58-47:58\n")
 }
 

@@ -2,7 +2,7 @@
 import random
 import ./day { Day, Minutes, Usd, clock }
 import ./day_file
-import ./helpers { staff }
+import ./helpers { last_calls, protect, staff }
 import ./lost_time
 import ./model { Job }
 import ./model_report { Books }
@@ -11,6 +11,7 @@ import ./report
 import ./salon { Salon }
 import ./sheet
 import ./takings
+import ./time_off { Protection }
 
 const saturday: [u8] = embed "../examples/saturday.txt"
 
@@ -82,10 +83,10 @@ fn jobs_in(day: Day, salon: Salon) -> List<Job> {
   jobs
 }
 
-fn check_against_model(day: Day, protect: Minutes? = none, gives_last_calls: Bool = false) {
-  played = replay.play(day, protect, gives_last_calls)
+fn check_against_model(day: Day, protection: Protection? = none) {
+  played = replay.play(day, protection)
   old_book = model.play(day, :old_book)
-  new_book = model.play(day, :new_book, protect, gives_last_calls)
+  new_book = model.play(day, :new_book, protection?.leeway, protection?.gives_last_calls else false)
   expect jobs_in(day, played.old) == old_book.jobs.sorted_by(job => job.visit)
   expect jobs_in(day, played.new) == new_book.jobs.sorted_by(job => job.visit)
 
@@ -158,7 +159,10 @@ test "so does a long day, on which the counts grow and drift apart" (seed: u64) 
 }
 
 test "the Saturday agrees with the model when time off is protected" {
-  check_against_model(day_file.parse(saturday.utf8_lossy()), each<Minutes>(0, 10, 30, 1440))
+  check_against_model(
+    day_file.parse(saturday.utf8_lossy()),
+    protect(each<Minutes>(0, 10, 30, 1440)),
+  )
 }
 
 const leeways: List<Minutes> = [0, 4, 5, 15, 30, 60, 1440]
@@ -171,17 +175,20 @@ test "any day agrees with the model when time off is protected" (
   is_long: Bool,
 ) {
   set_time_limit(120s)
-  check_against_model(random_day(seed, hours: if is_long { 10 } else { 3 }), leeway(choice))
+  check_against_model(
+    random_day(seed, hours: if is_long { 10 } else { 3 }),
+    protect(leeway(choice)),
+  )
 }
 
 test "the Saturday agrees with the model when there are last calls" {
   day = day_file.parse(saturday.utf8_lossy())
-  check_against_model(day, each<Minutes>(0, 10, 30), gives_last_calls: true)
+  check_against_model(day, last_calls(each<Minutes>(0, 10, 30)))
 }
 
 test "any day agrees with the model when there are last calls" (seed: u64, choice: u8) {
   set_time_limit(120s)
-  check_against_model(random_day(seed, hours: 10), leeway(choice), gives_last_calls: true)
+  check_against_model(random_day(seed, hours: 10), last_calls(leeway(choice)))
 }
 
 test "any day agrees with the model when her stops are close, so that breaks push each other" (
@@ -190,8 +197,8 @@ test "any day agrees with the model when her stops are close, so that breaks pus
 ) {
   set_time_limit(120s)
   day = random_day(seed, hours: 5, stops_within: 40)
-  check_against_model(day, 60)
-  check_against_model(day, leeway(choice), gives_last_calls: true)
+  check_against_model(day, protect(60))
+  check_against_model(day, last_calls(leeway(choice)))
 }
 
 test "with only walk-ins and requests who don't change, nobody loses a minute of a break" (
@@ -204,7 +211,7 @@ test "with only walk-ins and requests who don't change, nobody loses a minute of
   visits =
     drawn.visits.filter(visit => visit.kind is not :appointment(_) and visit.changes.is_empty())
   day = Day(drawn.technicians, drawn.punches, visits)
-  played = replay.play(day, leeway(choice), gives_last_calls)
+  played = replay.play(day, Protection { leeway: leeway(choice), gives_last_calls })
   expect lost_time.of_salon(day, played)?.new.break_minutes == 0
 }
 
@@ -239,7 +246,7 @@ test "protecting time off leaves the old book as it was" (seed: u64, choice: u8)
   day = random_day(seed)
   plain = replay.play(day)
   for gives_last_calls in [false, true] {
-    protected = replay.play(day, leeway(choice), gives_last_calls)
+    protected = replay.play(day, Protection { leeway: leeway(choice), gives_last_calls })
     expect jobs_in(day, protected.old) == jobs_in(day, plain.old)
     expect protected.old_tallies == plain.old_tallies
   }
