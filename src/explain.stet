@@ -85,7 +85,7 @@ fn obstacle_lines(
     :on_break(rest) => return moved_break(now, name, rest)
     :would_be_late(next) => ("Upcoming appointment.", "finish at {end}", booking(day, next))
     :would_overrun(stop) => (
-      if stop.ends_shift { "End of shift." } else { "Upcoming break." },
+      if stop.kind is :end_of_shift { "End of shift." } else { "Upcoming break." },
       "finish at {end}",
       "stops at {clock(stop.time)}",
     )

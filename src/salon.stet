@@ -41,7 +41,7 @@ pub spec fn Obstacle.is_true(self, station: Station, now: Minute, end: Int, offe
       and every other in station.appointments { next.time <= other.time }
     :would_overrun(stop) => station.time_off.next_stop(now) == stop
       and stop.finish_by < end
-      and (offer is :usual or stop.break_minutes is none)
+      and (offer is :usual or stop.kind is not :movable_break(_))
     :would_be_back_late(back, next) => time_off.back_from(station.time_off.stops, now, end) == back
       and station.appointments.first() == next
       and next.time < back
@@ -66,7 +66,7 @@ pub inline fn Station.obstacle(self, visit: Visit, now: Minute, offer: Offer) ->
   if @appointments.first() is some(next) and next.time < end { return :would_be_late(next) }
 
   stop = try @time_off.next_stop(now)
-  gives_way = offer is :last_call and stop.break_minutes is not none
+  gives_way = offer is :last_call and stop.kind is :movable_break(_)
   if end > stop.finish_by and not gives_way { return :would_overrun(stop) }
 
   // Only breaks that this customer would move have to end by her next appointment and `out`.
@@ -243,14 +243,14 @@ pub spec fn Salon.may_take(self, technician: Size, visit: Visit, now: Int, offer
   end = now + visit.service.minutes
   stops = station.time_off.stops
   keeps_stop = if stops.first_where(each => each.time > now) is some(stop) {
-    end <= stop.finish_by or (offer is :last_call and stop.break_minutes is not none)
+    end <= stop.finish_by or (offer is :last_call and stop.kind is :movable_break(_))
   } else {
     true
   }
 
   is_back_in_time = if time_off.back_from(stops, now, end) is some(back) {
     every next in station.appointments { back <= next.time }
-      and every stop in stops { not (stop.ends_shift and now < stop.time < back) }
+      and every stop in stops { not (stop.kind is :end_of_shift and now < stop.time < back) }
   } else {
     true
   }

@@ -6,9 +6,13 @@ import ./rules
 // request may run past a stop. Without that option there's no Protection, and so no last calls.
 pub data Protection { leeway: Minutes, gives_last_calls: Bool = false }
 
+pub type StopKind =
+  | movable_break(Minutes)  // A break that ends with `back`, and its length.
+  | open_break              // A break that ends with `out`, or never.
+  | end_of_shift
+
 // A `break` or an `out`. A walk-in or a request that she takes before it has to end by `finish_by`.
-// It only has `break_minutes` if it's a break that ends with `back`.
-pub data Stop { time: Minute, finish_by: Int, ends_shift: Bool, break_minutes: Minutes? }
+pub data Stop { time: Minute, finish_by: Int, kind: StopKind }
 
 // A break that ends with `back`. `punch` is the position of its `break`, which came at `due`.
 pub data Break { punch: Size, due: Minute, start: Int, minutes: Minutes }
@@ -67,15 +71,9 @@ pub fn TimeOff.new(day: Day, technician: Size, protection: Protection?) -> TimeO
     }
 
     if punch.technician != technician or punch.kind.starts_work { continue }
-    break_minutes = break_length(day, at)
-    stops.push(Stop {
-      time: punch.time,
-      finish_by: punch.time + leeway,
-      ends_shift: punch.kind is :clock_out,
-      break_minutes,
-    })
-
-    if break_minutes is some(minutes) {
+    kind = stop_kind(day, at)
+    stops.push(Stop { time: punch.time, finish_by: punch.time + leeway, kind })
+    if kind is :movable_break(minutes) {
       breaks.push(Break { punch: at, due: punch.time, start: punch.time, minutes })
     }
   }
@@ -85,24 +83,25 @@ pub fn TimeOff.new(day: Day, technician: Size, protection: Protection?) -> TimeO
 
 spec fn stop_at(day: Day, at: Int, leeway: Minutes) -> Stop? {
   punch = try day.punches.get(at)
-  Stop {
-    time: punch.time,
-    finish_by: punch.time + leeway,
-    ends_shift: punch.kind is :clock_out,
-    break_minutes: rules.break_length(day, at),
+  kind: StopKind = match (punch.kind, rules.break_length(day, at)) {
+    (:clock_out, _) => :end_of_shift
+    (_, some(minutes)) => :movable_break(minutes)
+    (_, none) => :open_break
   }
+
+  Stop { time: punch.time, finish_by: punch.time + leeway, kind }
 }
 
 spec fn has_outs_of(stops: [Stop], punches: [Punch], technician: Size) -> Bool {
   are_hers = every stop in stops {
-    not stop.ends_shift or any punch in punches {
+    stop.kind is not :end_of_shift or any punch in punches {
       punch.technician == technician and punch.kind is :clock_out and punch.time == stop.time
     }
   }
 
   are_hers and every punch in punches {
     if punch.technician == technician and punch.kind is :clock_out {
-      any stop in stops { stop.ends_shift and stop.time == punch.time }
+      any stop in stops { stop.kind is :end_of_shift and stop.time == punch.time }
     }
   }
 }
@@ -130,6 +129,12 @@ pub spec fn TimeOff.has_stops_of(
       back_from(@stops, start, end) == rules.back_at(day, protection, technician, start, end)
     }
   }
+}
+
+// `at` is the position of a `break` or an `out`.
+fn stop_kind(day: Day, at: Size) -> StopKind {
+  if day.punches[at].kind is :clock_out { return :end_of_shift }
+  if break_length(day, at) is some(minutes) { :movable_break(minutes) } else { :open_break }
 }
 
 // Returns none unless this punch is a `break`, and her next is a `back`.
@@ -199,7 +204,7 @@ pub fn TimeOff.back_after(self, now: Int, end: Int) -> Int? {
 
     free_at = back else end
     if free_at <= @stops[at].time { break }
-    if @stops[at].break_minutes is some(minutes) { back = free_at + minutes }
+    if @stops[at].kind is :movable_break(minutes) { back = free_at + minutes }
   }
 
   back
@@ -209,7 +214,7 @@ pub spec fn back_from(stops: [Stop], start: Int, end: Int) -> Int? {
   last = try stops.last()
   back = back_from(stops[..stops.size - 1], start, end)
   free_at = back else end
-  if start < last.time < free_at and last.break_minutes is some(minutes) {
+  if start < last.time < free_at and last.kind is :movable_break(minutes) {
     free_at + minutes
   } else {
     back
@@ -217,10 +222,10 @@ pub spec fn back_from(stops: [Stop], start: Int, end: Int) -> Int? {
 }
 
 pub fn TimeOff.next_out(self, now: Int) -> Minute? {
-  claim result == @stops.first_where(stop => stop.ends_shift and stop.time > now)?.time
+  claim result == @stops.first_where(stop => stop.kind is :end_of_shift and stop.time > now)?.time
 
   to_come = @stops[@stops.partition_point(stop => stop.time <= now)..]
-  to_come.first_where(stop => stop.ends_shift)?.time
+  to_come.first_where(stop => stop.kind is :end_of_shift)?.time
 }
 
 pub fn TimeOff.break_at(self, now: Int) -> Break? {
