@@ -1,4 +1,4 @@
-import ./helpers { last_calls, opening_with, protect }
+import ./helpers { last_calls, lunch, mais_lunch, opening_with, protect }
 import ./replay
 import ./takings
 import ./time_off { Protection }
@@ -138,8 +138,6 @@ test "of the reasons why the old book's pick couldn't be used, the first is give
   expect explained(1, events, protect(5)).contains("Why:      {obstacles[first].0}\n")
 }
 
-const lunch = "12:00 break Linh\n12:30 back Linh"
-const mais_lunch = "12:00 break Mai\n12:30 back Mai"
 const leaving = "11:45 walk-in Ana: Gel, waits 0 min"
 
 test "at a last call, a stop that didn't limit it gives way to the next explanation" {

@@ -1,5 +1,6 @@
 import ./day { Day, Minutes, clock }
 import ./day_file
+import ./replay
 import ./salon { Salon }
 import ./time_off { Protection }
 
@@ -19,6 +20,9 @@ pub fn day_of(events: [Str]) -> Day { day_file.parse(staff + events.join("\n")) 
 pub fn opening_with(events: [Str]) -> Day {
   day_of(["09:00 in Linh\n09:00 in Mai", events.join("\n")])
 }
+
+pub const lunch = "12:00 break Linh\n12:30 back Linh"
+pub const mais_lunch = "12:00 break Mai\n12:30 back Mai"
 
 // What `--protect N` asks for.
 pub fn protect(leeway: Minutes) -> Protection { Protection { leeway } }
@@ -50,4 +54,9 @@ pub fn mais_salon(specialty: Specialty) -> Text {
     technician Mai: Polish, Pedicure, {specialty.service}
 
     """
+}
+
+pub fn by_new_book(events: [Str], protection: Protection? = none) -> List<Text> {
+  day = opening_with(events)
+  seatings(day, replay.play(day, protection).new)
 }

@@ -1,17 +1,8 @@
 // Who gets a customer with `--last-call`.
-import ./day { Minutes }
-import ./helpers { last_calls, opening_with, protect, seatings }
+import ./helpers { by_new_book, last_calls, lunch, mais_lunch, opening_with, protect }
 import ./replay
 import ./report
 import ./takings
-
-const lunch = "12:00 break Linh\n12:30 back Linh"
-const mais_lunch = "12:00 break Mai\n12:30 back Mai"
-
-fn with_last_calls(events: [Str], leeway: Minutes = 0) -> List<Text> {
-  day = opening_with(events)
-  seatings(day, replay.play(day, last_calls(leeway)).new)
-}
 
 test "a last call comes in her last minute, and can't move a break that has begun" {
   (waits, seated) = each(
@@ -21,65 +12,62 @@ test "a last call comes in her last minute, and can't move a break that has begu
     (35, "nobody"),
     (65, "Linh 12:30"),
   )
-  expect with_last_calls([lunch, "11:25 walk-in Ana: Acrylic, waits {waits} min"]) == [seated]
+  expect by_new_book([lunch, "11:25 walk-in Ana: Acrylic, waits {waits} min"], last_calls())
+    == [seated]
 }
 
 test "there's no last call without the option" {
-  day = opening_with([lunch, "11:25 walk-in Ana: Acrylic, waits 20 min"])
-  expect seatings(day, replay.play(day, protect(0)).new) == ["nobody"]
+  expect by_new_book([lunch, "11:25 walk-in Ana: Acrylic, waits 20 min"], protect(0)) == ["nobody"]
 }
 
 test "a last call comes at her place in line" {
   leaving = "11:45 walk-in Ana: Acrylic, waits 0 min"
   fits = "11:45 walk-in Bea: Polish, asks for Linh, waits 5 min"
-  expect with_last_calls([lunch, leaving, fits]) == ["Linh 11:45", "nobody"]
-  expect with_last_calls([lunch, fits, leaving]) == ["Linh 11:45", "nobody"]
+  expect by_new_book([lunch, leaving, fits], last_calls()) == ["Linh 11:45", "nobody"]
+  expect by_new_book([lunch, fits, leaving], last_calls()) == ["Linh 11:45", "nobody"]
 }
 
 test "a last call goes to the fewest turns, and a tie to whoever clocked in first" {
   leaving = "11:45 walk-in Bea: Gel, waits 0 min"
-  expect with_last_calls([lunch, mais_lunch, leaving, leaving, leaving])
+  expect by_new_book([lunch, mais_lunch, leaving, leaving, leaving], last_calls())
     == ["Linh 11:45", "Mai 11:45", "nobody"]
-  expect with_last_calls([lunch, mais_lunch, "09:00 walk-in Ana: Polish", leaving])
+  expect by_new_book([lunch, mais_lunch, "09:00 walk-in Ana: Polish", leaving], last_calls())
     == ["Linh 09:00", "Mai 11:45"]
 }
 
 test "someone who needs no last call keeps the customer, though she has more turns" {
-  expect with_last_calls([
-    lunch,
-    "11:00 appointment Zoe: Gel, with Mai",
-    "11:25 walk-in Ana: Gel, waits 20 min",
-  ]) == ["Mai 11:00", "Mai 11:45"]
+  events = [lunch, "11:00 appointment Zoe: Gel, with Mai", "11:25 walk-in Ana: Gel, waits 20 min"]
+  expect by_new_book(events, last_calls()) == ["Mai 11:00", "Mai 11:45"]
 }
 
 test "a request's last call is with the technician that she asked for" {
-  expect with_last_calls([lunch, mais_lunch, "11:45 walk-in Ana: Gel, asks for Mai, waits 0 min"])
-    == ["Mai 11:45"]
+  expect by_new_book(
+    [lunch, mais_lunch, "11:45 walk-in Ana: Gel, asks for Mai, waits 0 min"],
+    last_calls(),
+  ) == ["Mai 11:45"]
 }
 
 test "a last call never gives a request or an appointment to someone else" {
   visit = each("walk-in Ana: Gel, asks for Mai", "appointment Ana: Gel, with Mai")
-  expect with_last_calls([
-    each("", lunch),
-    "11:30 appointment Zoe: Gel, with Mai",
-    "11:40 {visit}, waits 5 min",
-  ]) == ["Mai 11:30", "nobody"]
+  events = [each("", lunch), "11:30 appointment Zoe: Gel, with Mai", "11:40 {visit}, waits 5 min"]
+  expect by_new_book(events, last_calls()) == ["Mai 11:30", "nobody"]
 }
 
 test "any other stop still limits a last call, to the minute" {
   stop = each("12:00 out Linh", "12:00 break Linh", "12:00 break Linh\n12:30 out Linh")
   visit = "10:55 walk-in Ana: Acrylic, waits 0 min"
-  expect with_last_calls([stop, visit], leeway: 9) == ["nobody"]
-  expect with_last_calls([stop, visit], leeway: 10) == ["Linh 10:55"]
+  expect by_new_book([stop, visit], last_calls(9)) == ["nobody"]
+  expect by_new_book([stop, visit], last_calls(10)) == ["Linh 10:55"]
 }
 
 test "a last call, and the break that it moves, have to end by her next appointment" {
   (booked, seated) = each(("12:59", "nobody"), ("13:29", "nobody"), ("13:30", "Linh 11:45"))
-  expect with_last_calls([
+  events = [
     lunch,
     "11:45 walk-in Ana: Acrylic, waits 0 min",
     "{booked} appointment Zoe: Gel, with Linh",
-  ]) == [seated, "Linh {booked}"]
+  ]
+  expect by_new_book(events, last_calls()) == [seated, "Linh {booked}"]
 }
 
 test "a break that a last call moves has to end by her out, even if it has no length" {
@@ -91,20 +79,22 @@ test "a break that a last call moves has to end by her out, even if it has no le
     ("12:00", "12:59", "nobody"),
     ("12:00", "13:00", "Linh 11:45"),
   )
-  expect with_last_calls([
+  events = [
     "12:00 break Linh\n{back} back Linh\n{out} out Linh",
     "11:45 walk-in Ana: Acrylic, waits 0 min",
-  ]) == [seated]
+  ]
+  expect by_new_book(events, last_calls()) == [seated]
 }
 
 test "a later break that a last call pushes has to end by her next appointment" {
   (booked, seated) = each(("13:30", "nobody"), ("13:39", "nobody"), ("13:40", "Linh 11:45"))
-  expect with_last_calls([
+  events = [
     lunch,
     "13:00 break Linh\n13:10 back Linh",
     "11:45 walk-in Ana: Acrylic, waits 0 min",
     "{booked} appointment Zoe: Gel, with Linh",
-  ]) == [seated, "Linh {booked}"]
+  ]
+  expect by_new_book(events, last_calls()) == [seated, "Linh {booked}"]
 }
 
 test "the mark alone doesn't make a turn differ" {

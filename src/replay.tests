@@ -1,11 +1,6 @@
 import ./day { clock }
-import ./helpers { day_of, opening_with, seatings }
+import ./helpers { by_new_book, day_of, opening_with, seatings }
 import ./old_book { OldBook, WrongAnswer }
-
-fn by_new_book(events: [Str]) -> List<Text> {
-  day = opening_with(events)
-  seatings(day, play(day).new)
-}
 
 test "a walk-in goes to the fewest turns, and a tie to whoever clocked in first" {
   expect by_new_book(["09:00 walk-in Ana: Gel", "10:00 walk-in Bea: Gel", "11:00 walk-in Cy: Gel"])

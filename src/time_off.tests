@@ -1,13 +1,8 @@
 import ./day_file { BadLine }
-import ./helpers { opening_with, protect, seatings }
+import ./helpers { by_new_book, lunch, opening_with, protect, seatings }
 import ./replay
 import ./sheet
 import ./wording { span }
-
-fn protected(leeway: Minutes, events: [Str]) -> List<Text> {
-  day = opening_with(events)
-  seatings(day, replay.play(day, protect(leeway)).new)
-}
 
 test "a walk-in or a request has to end within N minutes of her stop, to the minute" {
   stop = each(
@@ -17,13 +12,14 @@ test "a walk-in or a request has to end within N minutes of her stop, to the min
     "12:00 break Linh\n12:30 back Linh",
     "12:00 break Linh\n12:30 out Linh",
   )
-  expect protected(10, [stop, "11:25 walk-in Ana: Gel"]) == ["Linh 11:25"]
-  expect protected(9, [stop, "11:25 walk-in Ana: Gel"]) == ["Mai 11:25"]
-  expect protected(9, [stop, "11:25 walk-in Ana: Gel, asks for Linh, waits 5 min"]) == ["nobody"]
+  expect by_new_book([stop, "11:25 walk-in Ana: Gel"], protect(10)) == ["Linh 11:25"]
+  expect by_new_book([stop, "11:25 walk-in Ana: Gel"], protect(9)) == ["Mai 11:25"]
+  expect by_new_book([stop, "11:25 walk-in Ana: Gel, asks for Linh, waits 5 min"], protect(9))
+    == ["nobody"]
 }
 
 test "a punch in this very minute isn't her stop" {
-  expect protected(0, ["12:00 out Linh", "12:00 in Linh", "11:59 walk-in Ana: Acrylic"])
+  expect by_new_book(["12:00 out Linh", "12:00 in Linh", "11:59 walk-in Ana: Acrylic"], protect(0))
     == ["Linh 12:00"]
 }
 
@@ -35,14 +31,15 @@ test "her stop doesn't limit an appointment or a change in the chair" {
 }
 
 test "being passed over for her stop costs no turn" {
-  expect protected(0, [
+  events = [
     "09:00 walk-in Ana: Polish",
     "09:00 walk-in Bea: Polish",
     "11:50 walk-in Cy: Polish",
     "12:00 break Linh",
     "12:30 back Linh",
     "12:30 walk-in Di: Gel",
-  ]) == ["Linh 09:00", "Mai 09:00", "Mai 11:50", "Linh 12:30"]
+  ]
+  expect by_new_book(events, protect(0)) == ["Linh 09:00", "Mai 09:00", "Mai 11:50", "Linh 12:30"]
 }
 
 fn linhs_breaks(events: [Str]) -> List<Text> {
@@ -50,7 +47,6 @@ fn linhs_breaks(events: [Str]) -> List<Text> {
   salon.stations[0].time_off.breaks.map(rest => span(rest.start, rest.end()))
 }
 
-const lunch = "12:00 break Linh\n12:30 back Linh"
 const busy_until_12_10 = "11:25 appointment Zoe: Gel, with Linh"
 
 test "a break waits for her customer, and for her earlier breaks, even if it has no length" {
@@ -73,16 +69,13 @@ test "a change that ends a service at once lets her break start in that minute" 
 test "she gets nobody until a moved break ends, whatever she has punched since" {
   visit = each("walk-in Ana: Acrylic", "appointment Ana: Gel, with Linh")
   since = each("", "12:31 out Linh\n12:32 in Linh")
-  expect protected(0, [busy_until_12_10, lunch, since, "12:05 {visit}"])
+  expect by_new_book([busy_until_12_10, lunch, since, "12:05 {visit}"], protect(0))
     == ["Linh 11:25", "Linh 12:40"]
 }
 
 test "a break of no length keeps nobody waiting" {
-  expect protected(0, [
-    busy_until_12_10,
-    "12:00 break Linh\n12:00 back Linh",
-    "12:05 walk-in Ana: Acrylic",
-  ]) == ["Linh 11:25", "Linh 12:10"]
+  events = [busy_until_12_10, "12:00 break Linh\n12:00 back Linh", "12:05 walk-in Ana: Acrylic"]
+  expect by_new_book(events, protect(0)) == ["Linh 11:25", "Linh 12:10"]
 }
 
 test "a break that ends with out, or never, isn't moved or listed" {
@@ -111,59 +104,57 @@ test "breaks are still moved after midnight, as far as a day can push them" {
 
 test "looking ahead to a punch that makes no sense still refuses it by its line" {
   punches = each("break Linh\n12:10 break Linh\n12:20 back Linh", "out Linh\n12:10 back Linh")
-  expect protected(30, ["11:30 walk-in Ana: Gel", "12:00 {punches}"]) fails BadLine { line: 10, .. }
+  expect by_new_book(["11:30 walk-in Ana: Gel", "12:00 {punches}"], protect(30)) fails BadLine {
+    line: 10,
+    ..,
+  }
 }
 
 test "a break that a walk-in would move has to end by her next appointment, to the minute" {
   (booked, chosen) = each(("12:39", "Mai"), ("12:40", "Linh"))
-  expect protected(15, [
-    lunch,
-    "11:25 walk-in Ana: Gel",
-    "{booked} appointment Zoe: Gel, with Linh",
-  ]) == ["{chosen} 11:25", "Linh {booked}"]
+  events = [lunch, "11:25 walk-in Ana: Gel", "{booked} appointment Zoe: Gel, with Linh"]
+  expect by_new_book(events, protect(15)) == ["{chosen} 11:25", "Linh {booked}"]
 }
 
 test "a break that a walk-in wouldn't move may run into an appointment" {
   (arrives, chosen) = each(("11:15", "Linh"), ("11:16", "Mai"))
-  expect protected(15, [
-    lunch,
-    "{arrives} walk-in Ana: Gel",
-    "12:20 appointment Zoe: Gel, with Linh",
-  ]) == ["{chosen} {arrives}", "Linh 12:30"]
+  events = [lunch, "{arrives} walk-in Ana: Gel", "12:20 appointment Zoe: Gel, with Linh"]
+  expect by_new_book(events, protect(15)) == ["{chosen} {arrives}", "Linh 12:30"]
 }
 
 test "each break that a walk-in would push has to end by her out, to the minute" {
   (out, chosen) = each(("12:59", "Mai"), ("13:00", "Linh"))
-  expect protected(each<Minutes>(10, 1440), [
+  events = [
     lunch,
     "12:35 break Linh\n12:45 back Linh",
     "12:45 break Linh\n12:55 back Linh",
     "{out} out Linh",
     "11:25 walk-in Ana: Gel",
-  ]) == ["{chosen} 11:25"]
+  ]
+  expect by_new_book(events, protect(each<Minutes>(10, 1440))) == ["{chosen} 11:25"]
 }
 
 test "a break that ends with out isn't pushed, but that out limits the one before it" {
   (out, seated) = each(("12:39", "nobody"), ("12:40", "Linh 11:25"))
-  expect protected(10, [
-    lunch,
-    "12:35 break Linh\n{out} out Linh",
-    "11:25 walk-in Ana: Gel, asks for Linh",
-  ]) == [seated]
+  events = [lunch, "12:35 break Linh\n{out} out Linh", "11:25 walk-in Ana: Gel, asks for Linh"]
+  expect by_new_book(events, protect(10)) == [seated]
 }
 
 test "a walk-in may run N minutes past her out, but not if that moves a break in her next shift" {
   (due, chosen) = each(("12:09", "Mai"), ("12:10", "Linh"))
-  expect protected(10, [
+  events = [
     "12:00 out Linh\n12:05 in Linh",
     "{due} break Linh\n12:20 back Linh",
     "11:25 walk-in Ana: Gel",
-  ]) == ["{chosen} 11:25"]
+  ]
+  expect by_new_book(events, protect(10)) == ["{chosen} 11:25"]
 }
 
 test "an out in this very minute doesn't limit a moved break" {
-  expect protected(10, ["11:25 out Linh\n11:25 in Linh", lunch, "11:25 walk-in Ana: Gel"])
-    == ["Linh 11:25"]
+  expect by_new_book(
+    ["11:25 out Linh\n11:25 in Linh", lunch, "11:25 walk-in Ana: Gel"],
+    protect(10),
+  ) == ["Linh 11:25"]
 }
 
 test "a change in the chair can still move a break past her out" {
