@@ -1,13 +1,4 @@
-import ./helpers { last_calls, lunch, mais_lunch, opening_with, protect }
-import ./replay
-import ./takings
-import ./time_off { Protection }
-
-fn explained(visit_id: Size, events: [Str], protection: Protection? = none) -> Text {
-  day = opening_with(events)
-  differing = takings.turns(day, replay.play(day, protection))[visit_id]
-  turn(day, differing, differing.parting else panic("the books agree"))
-}
+import ./helpers { explained, last_calls, lunch, mais_lunch, protect }
 
 test "a turn that the counts decided shows both technicians' counts" {
   expect explained(1, [

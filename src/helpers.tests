@@ -1,7 +1,9 @@
 import ./day { Day, Minutes, clock }
 import ./day_file
+import ./explain
 import ./replay
 import ./salon { Salon }
+import ./takings
 import ./time_off { Protection }
 
 // A small salon in which only Linh does acrylics.
@@ -59,4 +61,11 @@ pub fn mais_salon(specialty: Specialty) -> Text {
 pub fn by_new_book(events: [Str], protection: Protection? = none) -> List<Text> {
   day = opening_with(events)
   seatings(day, replay.play(day, protection).new)
+}
+
+// Returns what the report says about one turn that differs.
+pub fn explained(visit_id: Size, events: [Str], protection: Protection? = none) -> Text {
+  day = opening_with(events)
+  differing = takings.turns(day, replay.play(day, protection))[visit_id]
+  explain.turn(day, differing, differing.parting else panic("the books agree"))
 }

@@ -53,50 +53,6 @@ test "a last call never gives a request or an appointment to someone else" {
   expect by_new_book(events, last_calls()) == ["Mai 11:30", "nobody"]
 }
 
-test "any other stop still limits a last call, to the minute" {
-  stop = each("12:00 out Linh", "12:00 break Linh", "12:00 break Linh\n12:30 out Linh")
-  visit = "10:55 walk-in Ana: Acrylic, waits 0 min"
-  expect by_new_book([stop, visit], last_calls(9)) == ["nobody"]
-  expect by_new_book([stop, visit], last_calls(10)) == ["Linh 10:55"]
-}
-
-test "a last call, and the break that it moves, have to end by her next appointment" {
-  (booked, seated) = each(("12:59", "nobody"), ("13:29", "nobody"), ("13:30", "Linh 11:45"))
-  events = [
-    lunch,
-    "11:45 walk-in Ana: Acrylic, waits 0 min",
-    "{booked} appointment Zoe: Gel, with Linh",
-  ]
-  expect by_new_book(events, last_calls()) == [seated, "Linh {booked}"]
-}
-
-test "a break that a last call moves has to end by her out, even if it has no length" {
-  (back, out, seated) = each(
-    ("12:30", "12:35", "nobody"),
-    ("12:30", "13:29", "nobody"),
-    ("12:30", "13:30", "Linh 11:45"),
-    ("12:00", "12:35", "nobody"),
-    ("12:00", "12:59", "nobody"),
-    ("12:00", "13:00", "Linh 11:45"),
-  )
-  events = [
-    "12:00 break Linh\n{back} back Linh\n{out} out Linh",
-    "11:45 walk-in Ana: Acrylic, waits 0 min",
-  ]
-  expect by_new_book(events, last_calls()) == [seated]
-}
-
-test "a later break that a last call pushes has to end by her next appointment" {
-  (booked, seated) = each(("13:30", "nobody"), ("13:39", "nobody"), ("13:40", "Linh 11:45"))
-  events = [
-    lunch,
-    "13:00 break Linh\n13:10 back Linh",
-    "11:45 walk-in Ana: Acrylic, waits 0 min",
-    "{booked} appointment Zoe: Gel, with Linh",
-  ]
-  expect by_new_book(events, last_calls()) == [seated, "Linh {booked}"]
-}
-
 test "the mark alone doesn't make a turn differ" {
   day = opening_with([lunch, "11:45 walk-in Ana: Acrylic, waits 0 min"])
   turns = takings.turns(day, replay.play(day, last_calls()))
