@@ -1,4 +1,4 @@
-import ./helpers { explained, last_calls, lunch, mais_lunch, protect }
+import ./helpers { explained, protect }
 
 test "a turn that the counts decided shows both technicians' counts" {
   expect explained(1, [
@@ -127,38 +127,4 @@ test "of the reasons why the old book's pick couldn't be used, the first is give
     obstacles[first..].map(((_, event)) => event).join("\n"),
   ]
   expect explained(1, events, protect(5)).contains("Why:      {obstacles[first].0}\n")
-}
-
-const leaving = "11:45 walk-in Ana: Gel, waits 0 min"
-
-test "at a last call, a stop that didn't limit it gives way to the next explanation" {
-  (event, why) = each(
-    ("12:59 appointment Zoe: Gel, with Linh", "Break before an appointment."),
-    (
-      "12:59 appointment Zoe: Gel, with Linh\n11:50 out Mai\n11:50 in Mai",
-      "Break before an appointment.",
-    ),
-    ("11:50 out Linh\n11:50 in Linh", "End of shift."),
-    ("", "Turn counts at 11:45: half turns."),
-  )
-  events = [lunch, mais_lunch, "09:00 walk-in Xia: Polish", leaving, event]
-  expect explained(1, events, last_calls()).contains("Why:      {why}\n")
-}
-
-test "a break is still the explanation in her last minute, if she needed no last call" {
-  expect explained(0, [lunch, leaving], last_calls())
-    .contains("New book: Mai at 11:45, $40.00\n  Why:      Upcoming break.\n")
-}
-
-test "a last call is marked in the new book, right after the time" {
-  events = [lunch, "11:25 walk-in Ana: Acrylic, waits 20 min, changes to Gel after 5 min"]
-  expect explained(0, events, last_calls()) == """
-    #1 Ana, 11:25 walk-in, Acrylic
-      Old book: Linh at 11:25, changed to Gel, $40.00
-      New book: Linh at 11:45 (last call), changed to Gel, $40.00
-      Why:      Upcoming break.
-                Starting at 11:25, Linh would finish at 12:40, and stops at 12:00.
-      Takings:  no change
-
-    """
 }

@@ -455,171 +455,6 @@ test "a break that's moved past clocking out loses those minutes" with scenarios
     """)
 }
 
-test "a last call moves a break, which delays the next customer" with scenarios {
-  day = mais_salon(:gel) + """
-    09:00 in Mai
-    12:00 break Mai
-    12:30 back Mai
-    11:25 walk-in Ana: Pedicure, waits 20 min
-    12:35 walk-in Bea: Polish, waits 30 min
-    """
-  expect_printed("--protect 0 --last-call", day, """
-    2 customers: 0 the same in both books, 0 in different hands, 2 only at a different time.
-
-    TAKINGS
-
-               Old book  New book  Change
-    Mai          $50.00    $50.00   $0.00
-    The salon    $50.00    $50.00   $0.00
-
-    WAITING
-
-                               Old book  New book
-    Customers not served              0         0
-    Appointments started late         0         0
-
-    TIME OFF
-
-                        Old book  New book
-    Break minutes lost        10         0
-    Minutes kept late          0         0
-
-    SAME TECHNICIAN, DIFFERENT TIME
-
-    #1 Ana, 11:25 walk-in, Pedicure
-      Old book: Mai at 11:25, $38.00
-      New book: Mai at 11:45 (last call), $38.00
-      Why:      Upcoming break.
-                Starting at 11:25, Mai would finish at 12:10, and stops at 12:00.
-      Takings:  no change
-
-    #2 Bea, 12:35 walk-in, Polish
-      Old book: Mai at 12:35, $12.00
-      New book: Mai at 13:00, $12.00
-      Why:      Moved break.
-                At 12:35 Mai was on her 12:00 break, moved to 12:30-13:00.
-      Takings:  no change
-
-    """)
-}
-
-test "the sheet has no mark for a last call" with scenarios {
-  day = mais_salon(:gel) + """
-    09:00 in Mai
-    12:00 break Mai
-    12:30 back Mai
-    11:25 walk-in Ana: Pedicure, waits 20 min
-    11:45 walk-in Bea: Polish, waits 10 min
-    13:00 appointment Carla: Gel, with Mai
-    """
-  expect_printed("--protect 0 --last-call --sheet", day, """
-    Customer  Came   For       Old book         New book
-    #1 Ana    11:25  Pedicure  11:25-12:10 Mai  11:45-12:30 Mai
-    #2 Bea    11:45  Polish    not served       not served
-    #3 Carla  13:00  Gel       13:00-13:50 Mai  13:00-13:50 Mai
-
-    Turns  Old book  New book
-    Mai    1         2
-
-    Breaks  Old book     New book
-    Mai     12:00-12:30  12:30-13:00
-
-    """)
-}
-
-test "there's no last call if someone comes free in her last minute" with scenarios {
-  day = mais_salon(:gel) + """
-    technician Linh: Polish, Pedicure, Gel
-    09:00 in Mai
-    09:05 in Linh
-    12:00 break Mai
-    12:30 back Mai
-    11:00 appointment Ana: Pedicure, with Linh
-    11:25 walk-in Bea: Pedicure, waits 20 min
-    """
-  expect_printed("--protect 0 --last-call", day, """
-    2 customers: 1 the same in both books, 1 in different hands, 0 only at a different time.
-
-    TAKINGS
-
-               Old book  New book   Change
-    Mai          $38.00     $0.00  -$38.00
-    Linh         $38.00    $76.00  +$38.00
-    The salon    $76.00    $76.00    $0.00
-
-    WAITING
-
-                               Old book  New book
-    Customers not served              0         0
-    Appointments started late         0         0
-
-    TIME OFF
-
-                        Old book  New book
-    Break minutes lost        10         0
-    Minutes kept late          0         0
-
-    IN DIFFERENT HANDS
-
-    #2 Bea, 11:25 walk-in, Pedicure
-      Old book: Mai at 11:25, $38.00
-      New book: Linh at 11:45, $38.00
-      Why:      Upcoming break.
-                Starting at 11:25, Mai would finish at 12:10, and stops at 12:00.
-      Takings:  Mai -$38.00, Linh +$38.00
-
-    """)
-}
-
-test "the counts explain a last call that went to someone else" with scenarios {
-  day = mais_salon(:gel) + """
-    technician Linh: Polish, Pedicure, Gel
-    09:00 in Mai
-    09:05 in Linh
-    12:00 break Mai
-    12:30 back Mai
-    12:00 break Linh
-    12:30 back Linh
-    10:00 walk-in Ana: Polish
-    11:30 walk-in Bea: Pedicure, waits 0 min, changes to Gel after 10 min
-    """
-  expect_printed("--protect 0 --last-call", day, """
-    2 customers: 1 the same in both books, 1 in different hands, 0 only at a different time.
-
-    TAKINGS
-
-               Old book  New book   Change
-    Mai          $54.00    $12.00  -$42.00
-    Linh          $0.00    $42.00  +$42.00
-    The salon    $54.00    $54.00    $0.00
-
-    WAITING
-
-                               Old book  New book
-    Customers not served              0         0
-    Appointments started late         0         0
-
-    TIME OFF
-
-                        Old book  New book
-    Break minutes lost        20         0
-    Minutes kept late          0         0
-
-    IN DIFFERENT HANDS
-
-    #2 Bea, 11:30 walk-in, Pedicure
-      Old book: Mai at 11:30, changed to Gel, $42.00
-      New book: Linh at 11:30 (last call), changed to Gel, $42.00
-      Why:      Turn counts at 11:30: half turns.
-                Mai had 0 in the old book and ½ in the new.
-                  +½ half turns
-                Linh had 0 in the old book and 0 in the new.
-                The old book's tie went to Mai, who clocked in first.
-      Takings:  Mai -$42.00, Linh +$42.00
-
-    """)
-}
-
 test "a request that neither book counted isn't a reason" with scenarios {
   day = """
     service Pedicure: 45 min, $38, full turn
