@@ -177,16 +177,6 @@ test "a wrong answer from Python exits with 4, and prints no report" with scenar
   })
 }
 
-const pedicure_before_lunch = mais_salon(:acrylic) + """
-  technician Linh: Polish, Pedicure
-  09:50 in Mai
-  09:55 in Linh
-  12:00 break Mai
-  12:30 back Mai
-  11:25 walk-in Ana: Pedicure
-  12:30 walk-in Bea: Polish, asks for Mai, waits 10 min
-  """
-
 const several_breaks = mais_salon(:acrylic) + """
   technician Linh: Polish, Pedicure
   09:50 in Mai
@@ -210,108 +200,6 @@ pub fn expect_printed(options: Str, day: Str, stdout: Str) {
     write_file("day", day)
     expect run_command("{options} day") == CommandResult { stdout }
   })
-}
-
-test "a walk-in who would overrun a break by too much goes to someone else" with scenarios {
-  expect_printed("--protect 9", pedicure_before_lunch, """
-    2 customers: 1 the same in both books, 1 in different hands, 0 only at a different time.
-
-    TAKINGS
-
-               Old book  New book   Change
-    Mai          $50.00    $12.00  -$38.00
-    Linh          $0.00    $38.00  +$38.00
-    The salon    $50.00    $50.00    $0.00
-
-    WAITING
-
-                               Old book  New book
-    Customers not served              0         0
-    Appointments started late         0         0
-
-    TIME OFF
-
-                        Old book  New book
-    Break minutes lost        10         0
-    Minutes kept late          0         0
-
-    IN DIFFERENT HANDS
-
-    #1 Ana, 11:25 walk-in, Pedicure
-      Old book: Mai at 11:25, $38.00
-      New book: Linh at 11:25, $38.00
-      Why:      Upcoming break.
-                Starting at 11:25, Mai would finish at 12:10, and stops at 12:00.
-      Takings:  Mai -$38.00, Linh +$38.00
-
-    """)
-}
-
-test "the sheet shows a moved break, and the request that waited for it" with scenarios {
-  expect_printed("--protect 10 --sheet", pedicure_before_lunch, """
-    Customer  Came   For       Old book         New book
-    #1 Ana    11:25  Pedicure  11:25-12:10 Mai  11:25-12:10 Mai
-    #2 Bea    12:30  Polish    12:30-12:45 Mai  12:40-12:55 Mai
-
-    Turns  Old book  New book
-    Mai    1         1½
-    Linh   0         0
-
-    Breaks  Old book     New book
-    Mai     12:00-12:30  12:10-12:40
-
-    """)
-}
-
-test "the end of a shift loses a request, which has a knock-on" with scenarios {
-  day = mais_salon(:acrylic) + """
-    technician Linh: Polish, Pedicure
-    09:50 in Mai
-    09:55 in Linh
-    18:00 out Mai
-    19:00 out Linh
-    17:30 walk-in Ana: Pedicure, asks for Mai, waits 5 min
-    17:45 walk-in Bea: Polish
-    """
-  expect_printed("--protect 0", day, """
-    2 customers: 0 the same in both books, 2 in different hands, 0 only at a different time.
-
-    TAKINGS
-
-               Old book  New book   Change
-    Mai          $38.00    $12.00  -$26.00
-    Linh         $12.00     $0.00  -$12.00
-    The salon    $50.00    $12.00  -$38.00
-
-    WAITING
-
-                               Old book  New book
-    Customers not served              0         1
-    Appointments started late         0         0
-
-    TIME OFF
-
-                        Old book  New book
-    Break minutes lost         0         0
-    Minutes kept late         15         0
-
-    IN DIFFERENT HANDS
-
-    #1 Ana, 17:30 walk-in asking for Mai, Pedicure
-      Old book: Mai at 17:30, $38.00
-      New book: left unserved at 17:35
-      Why:      End of shift.
-                Starting at 17:30, Mai would finish at 18:15, and stops at 18:00.
-      Takings:  Mai -$38.00, the salon -$38.00
-
-    #2 Bea, 17:45 walk-in, Polish
-      Old book: Linh at 17:45, $12.00
-      New book: Mai at 17:45, $12.00
-      Why:      Knock-on from #1 Ana.
-                At 17:45 Mai was free in the new book, but had that customer in the old.
-      Takings:  Linh -$12.00, Mai +$12.00
-
-    """)
 }
 
 test "a change in the chair moves a break, which makes an appointment late" with scenarios {

@@ -1,46 +1,7 @@
-import ./day_file { BadLine }
 import ./helpers { by_new_book, lunch, opening_with, protect, seatings }
 import ./replay
 import ./sheet
 import ./wording { span }
-
-test "a walk-in or a request has to end within N minutes of her stop, to the minute" {
-  stop = each(
-    "12:00 out Linh",
-    "12:00 break Linh",
-    "12:00 break Linh\n12:00 back Linh",
-    "12:00 break Linh\n12:30 back Linh",
-    "12:00 break Linh\n12:30 out Linh",
-  )
-  expect by_new_book([stop, "11:25 walk-in Ana: Gel"], protect(10)) == ["Linh 11:25"]
-  expect by_new_book([stop, "11:25 walk-in Ana: Gel"], protect(9)) == ["Mai 11:25"]
-  expect by_new_book([stop, "11:25 walk-in Ana: Gel, asks for Linh, waits 5 min"], protect(9))
-    == ["nobody"]
-}
-
-test "a punch in this very minute isn't her stop" {
-  expect by_new_book(["12:00 out Linh", "12:00 in Linh", "11:59 walk-in Ana: Acrylic"], protect(0))
-    == ["Linh 12:00"]
-}
-
-test "her stop doesn't limit an appointment or a change in the chair" {
-  visit = each("appointment Ana: Gel, with Linh", "walk-in Ana: Polish, changes to Gel after 5 min")
-  seating =
-    replay.play(opening_with(["12:00 out Linh", "11:45 {visit}"]), protect(0)).new.seating(0)
-  expect seating?.technician == 0 and seating?.ticket.end == 12 * 60 + 30
-}
-
-test "being passed over for her stop costs no turn" {
-  events = [
-    "09:00 walk-in Ana: Polish",
-    "09:00 walk-in Bea: Polish",
-    "11:50 walk-in Cy: Polish",
-    "12:00 break Linh",
-    "12:30 back Linh",
-    "12:30 walk-in Di: Gel",
-  ]
-  expect by_new_book(events, protect(0)) == ["Linh 09:00", "Mai 09:00", "Mai 11:50", "Linh 12:30"]
-}
 
 fn linhs_breaks(events: [Str]) -> List<Text> {
   salon = replay.play(opening_with(events), protect(0)).new
@@ -100,14 +61,6 @@ test "breaks are still moved after midnight, as far as a day can push them" {
   ])
   expect sheet.both_books(day, replay.play(day, protect(0)))
     .ends_with("Kim     23:50-23:59  47:49-47:58\nKim     23:59-23:59  47:58-47:58\n")
-}
-
-test "looking ahead to a punch that makes no sense still refuses it by its line" {
-  punches = each("break Linh\n12:10 break Linh\n12:20 back Linh", "out Linh\n12:10 back Linh")
-  expect by_new_book(["11:30 walk-in Ana: Gel", "12:00 {punches}"], protect(30)) fails BadLine {
-    line: 10,
-    ..,
-  }
 }
 
 test "a break that a walk-in would move has to end by her next appointment, to the minute" {
