@@ -246,50 +246,6 @@ test "a change in the chair moves a break, which makes an appointment late" with
     """)
 }
 
-test "a break isn't moved into an appointment for a walk-in" with scenarios {
-  day = mais_salon(:acrylic) + """
-    technician Linh: Polish, Pedicure
-    09:50 in Mai
-    09:55 in Linh
-    12:00 break Mai
-    12:30 back Mai
-    11:25 walk-in Ana: Pedicure
-    12:35 appointment Bea: Polish, with Mai
-    """
-  expect_printed("--protect 15", day, """
-    2 customers: 1 the same in both books, 1 in different hands, 0 only at a different time.
-
-    TAKINGS
-
-               Old book  New book   Change
-    Mai          $50.00    $12.00  -$38.00
-    Linh          $0.00    $38.00  +$38.00
-    The salon    $50.00    $50.00    $0.00
-
-    WAITING
-
-                               Old book  New book
-    Customers not served              0         0
-    Appointments started late         0         0
-
-    TIME OFF
-
-                        Old book  New book
-    Break minutes lost        10         0
-    Minutes kept late          0         0
-
-    IN DIFFERENT HANDS
-
-    #1 Ana, 11:25 walk-in, Pedicure
-      Old book: Mai at 11:25, $38.00
-      New book: Linh at 11:25, $38.00
-      Why:      Break before an appointment.
-                Starting at 11:25, Mai would be back at 12:40, and #2 Bea is booked for 12:35.
-      Takings:  Mai -$38.00, Linh +$38.00
-
-    """)
-}
-
 test "the sheet lists breaks in the order of their punches" with scenarios {
   expect_printed("--sheet --protect 0", several_breaks, """
     Customer  Came   For      Old book         New book

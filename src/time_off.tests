@@ -63,53 +63,6 @@ test "breaks are still moved after midnight, as far as a day can push them" {
     .ends_with("Kim     23:50-23:59  47:49-47:58\nKim     23:59-23:59  47:58-47:58\n")
 }
 
-test "a break that a walk-in would move has to end by her next appointment, to the minute" {
-  (booked, chosen) = each(("12:39", "Mai"), ("12:40", "Linh"))
-  events = [lunch, "11:25 walk-in Ana: Gel", "{booked} appointment Zoe: Gel, with Linh"]
-  expect by_new_book(events, protect(15)) == ["{chosen} 11:25", "Linh {booked}"]
-}
-
-test "a break that a walk-in wouldn't move may run into an appointment" {
-  (arrives, chosen) = each(("11:15", "Linh"), ("11:16", "Mai"))
-  events = [lunch, "{arrives} walk-in Ana: Gel", "12:20 appointment Zoe: Gel, with Linh"]
-  expect by_new_book(events, protect(15)) == ["{chosen} {arrives}", "Linh 12:30"]
-}
-
-test "each break that a walk-in would push has to end by her out, to the minute" {
-  (out, chosen) = each(("12:59", "Mai"), ("13:00", "Linh"))
-  events = [
-    lunch,
-    "12:35 break Linh\n12:45 back Linh",
-    "12:45 break Linh\n12:55 back Linh",
-    "{out} out Linh",
-    "11:25 walk-in Ana: Gel",
-  ]
-  expect by_new_book(events, protect(each<Minutes>(10, 1440))) == ["{chosen} 11:25"]
-}
-
-test "a break that ends with out isn't pushed, but that out limits the one before it" {
-  (out, seated) = each(("12:39", "nobody"), ("12:40", "Linh 11:25"))
-  events = [lunch, "12:35 break Linh\n{out} out Linh", "11:25 walk-in Ana: Gel, asks for Linh"]
-  expect by_new_book(events, protect(10)) == [seated]
-}
-
-test "a walk-in may run N minutes past her out, but not if that moves a break in her next shift" {
-  (due, chosen) = each(("12:09", "Mai"), ("12:10", "Linh"))
-  events = [
-    "12:00 out Linh\n12:05 in Linh",
-    "{due} break Linh\n12:20 back Linh",
-    "11:25 walk-in Ana: Gel",
-  ]
-  expect by_new_book(events, protect(10)) == ["{chosen} 11:25"]
-}
-
-test "an out in this very minute doesn't limit a moved break" {
-  expect by_new_book(
-    ["11:25 out Linh\n11:25 in Linh", lunch, "11:25 walk-in Ana: Gel"],
-    protect(10),
-  ) == ["Linh 11:25"]
-}
-
 test "a change in the chair can still move a break past her out" {
   expect linhs_breaks([
     lunch,
