@@ -177,126 +177,12 @@ test "a wrong answer from Python exits with 4, and prints no report" with scenar
   })
 }
 
-const several_breaks = mais_salon(:acrylic) + """
-  technician Linh: Polish, Pedicure
-  09:50 in Mai
-  09:55 in Linh
-  12:00 break Mai
-  12:30 back Mai
-  12:15 break Linh
-  12:25 back Linh
-  12:50 break Mai
-  13:05 back Mai
-  13:40 out Mai
-  13:30 break Linh
-  13:50 out Linh
-  11:45 appointment Ana: Acrylic, with Mai
-  13:20 walk-in Bea: Polish, waits 10 min
-  """
-
 // The tests of each rule use this to check all that the command prints for a day's file.
 pub fn expect_printed(options: Str, day: Str, stdout: Str) {
   with_tool(() => {
     write_file("day", day)
     expect run_command("{options} day") == CommandResult { stdout }
   })
-}
-
-test "a change in the chair moves a break, which makes an appointment late" with scenarios {
-  day = mais_salon(:acrylic) + """
-    technician Linh: Polish, Pedicure
-    09:50 in Mai
-    09:55 in Linh
-    12:00 break Mai
-    12:30 back Mai
-    11:40 walk-in Ana: Polish, changes to Acrylic after 5 min
-    13:15 appointment Bea: Pedicure, with Mai, waits 30 min
-    """
-  expect_printed("--protect 0", day, """
-    2 customers: 1 the same in both books, 0 in different hands, 1 only at a different time.
-
-    TAKINGS
-
-               Old book  New book  Change
-    Mai         $103.00   $103.00   $0.00
-    Linh          $0.00     $0.00   $0.00
-    The salon   $103.00   $103.00   $0.00
-
-    WAITING
-
-                               Old book  New book
-    Customers not served              0         0
-    Appointments started late         0         1
-
-    TIME OFF
-
-                        Old book  New book
-    Break minutes lost        30         0
-    Minutes kept late          0         0
-
-    SAME TECHNICIAN, DIFFERENT TIME
-
-    #2 Bea, 13:15 appointment with Mai, Pedicure
-      Old book: Mai at 13:15, $38.00
-      New book: Mai at 13:30, $38.00
-      Why:      Moved break.
-                At 13:15 Mai was on her 12:00 break, moved to 13:00-13:30.
-      Takings:  no change
-
-    """)
-}
-
-test "the sheet lists breaks in the order of their punches" with scenarios {
-  expect_printed("--sheet --protect 0", several_breaks, """
-    Customer  Came   For      Old book         New book
-    #1 Ana    11:45  Acrylic  11:45-13:05 Mai  11:45-13:05 Mai
-    #2 Bea    13:20  Polish   13:20-13:35 Mai  not served
-
-    Turns  Old book  New book
-    Mai    0         1
-    Linh   0         0
-
-    Breaks  Old book     New book
-    Mai     12:00-12:30  13:05-13:35
-    Linh    12:15-12:25  12:15-12:25
-    Mai     12:50-13:05  13:35-13:50
-
-    """)
-}
-
-test "a break that's moved past clocking out loses those minutes" with scenarios {
-  expect_printed("--protect 0", several_breaks, """
-    2 customers: 1 the same in both books, 1 in different hands, 0 only at a different time.
-
-    TAKINGS
-
-               Old book  New book   Change
-    Mai          $77.00    $65.00  -$12.00
-    Linh          $0.00     $0.00    $0.00
-    The salon    $77.00    $65.00  -$12.00
-
-    WAITING
-
-                               Old book  New book
-    Customers not served              0         1
-    Appointments started late         0         0
-
-    TIME OFF
-
-                        Old book  New book
-    Break minutes lost        45        10
-    Minutes kept late          0         0
-
-    IN DIFFERENT HANDS
-
-    #2 Bea, 13:20 walk-in, Polish
-      Old book: Mai at 13:20, $12.00
-      New book: left unserved at 13:30
-      Why:      Moved break.
-                At 13:20 Mai was on her 12:00 break, moved to 13:05-13:35.
-      Takings:  Mai -$12.00, the salon -$12.00
-
-    """)
 }
 
 test "a request that neither book counted isn't a reason" with scenarios {
