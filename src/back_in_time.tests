@@ -73,6 +73,44 @@ test "each break that a walk-in would push has to end by her out, to the minute"
   expect by_new_book(events, protect(each<Minutes>(10, 1440))) == ["{chosen} 11:25"]
 }
 
+test "a walk-in's moved break may end at the very minute of out, and an appointment's later"
+    with scenarios {
+  day = mais_salon(:acrylic) + """
+    technician Kim: Polish, Pedicure, Acrylic
+    technician Rosa: Pedicure
+    09:00 in Mai
+    09:01 in Kim
+    09:02 in Rosa
+    17:30 break Mai
+    17:46 back Mai
+    18:00 out Mai
+    17:30 break Kim
+    17:45 back Kim
+    18:00 out Kim
+    17:30 break Rosa
+    17:45 back Rosa
+    18:00 out Rosa
+    17:00 walk-in Ana: Pedicure, waits 0 min
+    17:05 appointment Eve: Pedicure, with Rosa
+    """
+  expect_printed("--sheet --protect 15", day, """
+    Customer  Came   For       Old book          New book
+    #1 Ana    17:00  Pedicure  17:00-17:45 Mai   17:00-17:45 Kim
+    #2 Eve    17:05  Pedicure  17:05-17:50 Rosa  17:05-17:50 Rosa
+
+    Turns  Old book  New book
+    Mai    1         0
+    Kim    0         1
+    Rosa   0         1
+
+    Breaks  Old book     New book
+    Mai     17:30-17:46  17:30-17:46
+    Kim     17:30-17:45  17:45-18:00
+    Rosa    17:30-17:45  17:50-18:05
+
+    """)
+}
+
 test "a break that ends with out isn't pushed, but that out limits the one before it" {
   (out, seated) = each(("12:39", "nobody"), ("12:40", "Linh 11:25"))
   events = [lunch, "12:35 break Linh\n{out} out Linh", "11:25 walk-in Ana: Gel, asks for Linh"]
