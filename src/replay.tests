@@ -1,6 +1,5 @@
-import ./day { clock }
-import ./helpers { by_new_book, day_of, opening_with, seatings }
-import ./old_book { OldBook, WrongAnswer }
+// Who gets a customer in the new book, and when, with no options.
+import ./helpers { by_new_book, day_of, seatings }
 
 test "a walk-in goes to the fewest turns, and a tie to whoever clocked in first" {
   expect by_new_book(["09:00 walk-in Ana: Gel", "10:00 walk-in Bea: Gel", "11:00 walk-in Cy: Gel"])
@@ -92,115 +91,4 @@ test "an appointment in her last minute still goes ahead of a walk-in" {
     "{time} walk-in Ana: Acrylic, waits 0 min",
     "{time} appointment Zoe: Gel, with Linh{waits}",
   ]) == ["nobody", "Linh {time}"]
-}
-
-// Returns the service that the first customer ended up with, when it ended, and the two counts.
-fn after_changes(visit: Str) -> (Text, Text, List<Int>) {
-  salon = play(opening_with([visit])).new
-  ticket = (salon.seating(0) else panic("she's seated")).ticket
-  (ticket.service.name, clock(ticket.end), [salon.halves(0), salon.halves(1)])
-}
-
-test "a change in the chair moves the count by the difference" {
-  expect after_changes("09:00 walk-in Ana: Polish, changes to Gel after 10 min")
-    == ("Gel", "09:45", [2, 0])
-  expect after_changes("09:00 walk-in Ana: Gel, changes to Acrylic after 10 min")
-    == ("Acrylic", "10:15", [2, 0])
-  expect after_changes("09:00 walk-in Ana: Gel, changes to Polish after 20 min")
-    == ("Polish", "09:20", [1, 0])
-  expect after_changes(
-    "23:59 walk-in Ana: Polish, changes to Gel after 5 min, changes to Acrylic after 40 min"
-  ) == ("Acrylic", "25:14", [2, 0])
-}
-
-test "the latest change that a day can have is still made" {
-  day = day_of([
-    "service Marathon: 1440 min, $900, full turn",
-    "technician Kim: Marathon, Polish",
-    "23:59 in Kim",
-    "23:59 walk-in Ana: Marathon, changes to Polish after 1439 min",
-  ])
-  ticket = (play(day).new.seating(0) else panic("she's seated")).ticket
-  expect ticket.service.name == "Polish" and clock(ticket.end) == "47:58"
-}
-
-test "a change that the technician can't do is refused" {
-  expect after_changes("09:00 walk-in Ana: Polish, asks for Mai, changes to Acrylic after 5 min")
-    == ("Polish", "09:15", [0, 1])
-}
-
-test "a change that overruns makes an appointment wait, though it still goes first" {
-  expect by_new_book([
-    "10:40 walk-in Ana: Polish, changes to Gel after 5 min",
-    "10:45 walk-in Bea: Acrylic",
-    "11:00 appointment Zoe: Gel, with Linh",
-  ]) == ["Linh 10:40", "Linh 12:10", "Linh 11:25"]
-}
-
-fn by_old_book(events: [Str]) -> List<Text> {
-  day = opening_with(events)
-  seatings(day, play(day).old)
-}
-
-test "the old book counts half turns only in pairs" {
-  expect by_old_book([
-    "09:00 walk-in Ana: Polish",
-    "10:00 walk-in Bea: Polish",
-    "11:00 walk-in Cy: Polish",
-  ]) == ["Linh 09:00", "Linh 10:00", "Mai 11:00"]
-}
-
-test "in the old book, being passed over for a skill or a break costs a turn" {
-  expect by_old_book([
-    "09:00 walk-in Ana: Gel",
-    "10:00 walk-in Bea: Acrylic",
-    "12:00 walk-in Cy: Gel",
-    "13:00 walk-in Di: Gel",
-  ]) == ["Linh 09:00", "Linh 10:00", "Mai 12:00", "Linh 13:00"]
-  expect by_old_book([
-    "09:00 break Linh",
-    "09:00 walk-in Ana: Polish",
-    "09:30 back Linh",
-    "09:30 walk-in Bea: Gel",
-  ]) == ["Mai 09:00", "Mai 09:30"]
-}
-
-test "the old book doesn't count requests, appointments or changes" {
-  first = each(
-    "walk-in Ana: Gel, asks for Linh",
-    "appointment Ana: Gel, with Linh",
-    "walk-in Ana: Polish, changes to Gel after 5 min",
-  )
-  expect by_old_book(["09:00 {first}", "10:00 walk-in Bea: Gel"]) == ["Linh 09:00", "Linh 10:00"]
-}
-
-test "the old book doesn't look ahead to appointments" {
-  expect by_old_book(["10:50 walk-in Ana: Gel", "11:00 appointment Zoe: Gel, with Linh"])
-    == ["Linh 10:50", "Linh 11:35"]
-}
-
-test "an impossible pick from the old book is refused" {
-  (pick, events) = each(
-    ("Zoe", "09:00 walk-in Ana: Gel"),
-    ("Mai", "09:00 walk-in Ana: Acrylic"),
-    ("Mai", "09:00 walk-in Ana: Gel, asks for Linh"),
-    ("Mai", "09:00 break Mai\n09:00 walk-in Ana: Gel"),
-    ("Linh", "09:00 walk-in Ana: Gel\n09:01 walk-in Bea: Gel"),
-  )
-  visits = opening_with([events]).visits
-  for _ in visits { OldBook.assign.answer_next(pick) }
-  refusal = "it gave {visits[visits.size - 1].customer} to '{pick}', who can't take her"
-  expect by_old_book([events]) fails WrongAnswer { message } and message == refusal
-}
-
-test "the old book can't leave a customer waiting while someone could take her" {
-  OldBook.assign.answer_next(none)
-  expect by_old_book(["09:00 walk-in Ana: Gel"]) fails WrongAnswer { .. }
-}
-
-test "the old book has to have a row for each technician" {
-  OldBook.tallies.answer_next([])
-  expect by_old_book(["09:00 walk-in Ana: Gel"]) fails WrongAnswer {
-    message: "it has the wrong rows",
-  }
 }
