@@ -133,3 +133,48 @@ test "a walk-in may run N minutes past her out, but not if that moves a break in
   ]
   expect by_new_book(events, protect(10)) == ["{chosen} 11:25"]
 }
+
+test "a break in her next shift is explained by the out before it" with scenarios {
+  day = mais_salon(:acrylic) + """
+    technician Kim: Polish, Pedicure
+    09:00 in Mai
+    09:01 in Kim
+    12:00 out Mai
+    12:05 in Mai
+    12:09 break Mai
+    12:20 back Mai
+    11:25 walk-in Ana: Pedicure
+    """
+  expect_printed("--protect 10", day, """
+    1 customer: 0 the same in both books, 1 in different hands, 0 only at a different time.
+
+    TAKINGS
+
+               Old book  New book   Change
+    Mai          $38.00     $0.00  -$38.00
+    Kim           $0.00    $38.00  +$38.00
+    The salon    $38.00    $38.00    $0.00
+
+    WAITING
+
+                               Old book  New book
+    Customers not served              0         0
+    Appointments started late         0         0
+
+    TIME OFF
+
+                        Old book  New book
+    Break minutes lost         1         0
+    Minutes kept late          5         0
+
+    IN DIFFERENT HANDS
+
+    #1 Ana, 11:25 walk-in, Pedicure
+      Old book: Mai at 11:25, $38.00
+      New book: Kim at 11:25, $38.00
+      Why:      Break before the end of a shift.
+                Starting at 11:25, Mai would be back at 12:21, and clocks out at 12:00.
+      Takings:  Mai -$38.00, Kim +$38.00
+
+    """)
+}

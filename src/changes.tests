@@ -1,6 +1,8 @@
 // A service that's changed in the chair.
+import server/scenarios
 import ./day { clock }
-import ./helpers { by_new_book, day_of, opening_with }
+import ./helpers { by_new_book, day_of, mais_salon, opening_with }
+import ./main { expect_printed }
 import ./replay { play }
 
 // Returns the service that the first customer ended up with, when it ended, and the two counts.
@@ -44,4 +46,52 @@ test "a change that overruns makes an appointment wait, though it still goes fir
     "10:45 walk-in Bea: Acrylic",
     "11:00 appointment Zoe: Gel, with Linh",
   ]) == ["Linh 10:40", "Linh 12:10", "Linh 11:25"]
+}
+
+test "a change that only one book can make has a knock-on" with scenarios {
+  day = mais_salon(:acrylic) + """
+    technician Kim: Polish, Pedicure
+    09:00 in Mai
+    09:01 in Kim
+    09:10 walk-in Ana: Polish
+    10:00 walk-in Bea: Pedicure, changes to Acrylic after 5 min
+    10:30 walk-in Cy: Acrylic
+    11:00 out Mai
+    """
+  expect_printed("", day, """
+    3 customers: 1 the same in both books, 2 in different hands, 0 only at a different time.
+
+    TAKINGS
+
+               Old book  New book   Change
+    Mai          $77.00    $77.00    $0.00
+    Kim           $0.00    $38.00  +$38.00
+    The salon    $77.00   $115.00  +$38.00
+
+    WAITING
+
+                               Old book  New book
+    Customers not served              1         0
+    Appointments started late         0         0
+
+    IN DIFFERENT HANDS
+
+    #2 Bea, 10:00 walk-in, Pedicure
+      Old book: Mai at 10:00, changed to Acrylic, $65.00
+      New book: Kim at 10:00, $38.00 (doesn't do Acrylic)
+      Why:      Turn counts at 10:00: half turns.
+                Mai had 0 in the old book and ½ in the new.
+                  +½ half turns
+                Kim had 0 in the old book and 0 in the new.
+                The old book's tie went to Mai, who clocked in first.
+      Takings:  Mai -$65.00, Kim +$38.00, the salon -$27.00
+
+    #3 Cy, 10:30 walk-in, Acrylic
+      Old book: never seated
+      New book: Mai at 10:30, $65.00
+      Why:      Knock-on from #2 Bea.
+                At 10:30 Mai was free in the new book, but had that customer in the old.
+      Takings:  Mai +$65.00, the salon +$65.00
+
+    """)
 }

@@ -185,3 +185,90 @@ test "a change is only in the count of the technician who had it in the new book
 
     """)
 }
+
+test "turns lost on a break and for a skill are separate parts" with scenarios {
+  day = mais_salon(:acrylic) + """
+    technician Kim: Polish, Pedicure
+    09:00 in Mai
+    09:01 in Kim
+    09:10 walk-in Ana: Pedicure
+    10:00 walk-in Bea: Acrylic
+    11:30 break Kim
+    11:40 walk-in Cy: Pedicure
+    12:00 back Kim
+    12:30 walk-in Dee: Pedicure
+    13:30 walk-in Eve: Pedicure
+    """
+  expect_printed("", day, """
+    5 customers: 4 the same in both books, 1 in different hands, 0 only at a different time.
+
+    TAKINGS
+
+               Old book  New book   Change
+    Mai         $179.00   $141.00  -$38.00
+    Kim          $38.00    $76.00  +$38.00
+    The salon   $217.00   $217.00    $0.00
+
+    WAITING
+
+                               Old book  New book
+    Customers not served              0         0
+    Appointments started late         0         0
+
+    IN DIFFERENT HANDS
+
+    #5 Eve, 13:30 walk-in, Pedicure
+      Old book: Mai at 13:30, $38.00
+      New book: Kim at 13:30, $38.00
+      Why:      Turn counts at 13:30: passed over on a break, passed over for a skill.
+                Mai had 3 in the old book and 3 in the new.
+                Kim had 3 in the old book and 1 in the new.
+                  -1 passed over on a break
+                  -1 passed over for a skill
+                The old book's tie went to Mai, who clocked in first.
+      Takings:  Mai -$38.00, Kim +$38.00
+
+    """)
+}
+
+test "a small request and a small appointment are half a turn each" with scenarios {
+  day = mais_salon(:acrylic) + """
+    technician Kim: Polish, Pedicure
+    09:00 in Mai
+    09:01 in Kim
+    09:10 walk-in Ana: Pedicure
+    09:10 walk-in Bea: Polish, asks for Kim
+    09:30 appointment Cy: Polish, with Kim
+    10:00 walk-in Dee: Pedicure
+    """
+  expect_printed("", day, """
+    4 customers: 3 the same in both books, 1 in different hands, 0 only at a different time.
+
+    TAKINGS
+
+               Old book  New book   Change
+    Mai          $38.00    $76.00  +$38.00
+    Kim          $62.00    $24.00  -$38.00
+    The salon   $100.00   $100.00    $0.00
+
+    WAITING
+
+                               Old book  New book
+    Customers not served              0         0
+    Appointments started late         0         0
+
+    IN DIFFERENT HANDS
+
+    #4 Dee, 10:00 walk-in, Pedicure
+      Old book: Kim at 10:00, $38.00
+      New book: Mai at 10:00, $38.00
+      Why:      Turn counts at 10:00: requests, appointments.
+                Kim had 0 in the old book and 1 in the new.
+                  +½ requests
+                  +½ appointments
+                Mai had 1 in the old book and 1 in the new.
+                The new book's tie went to Mai, who clocked in first.
+      Takings:  Kim -$38.00, Mai +$38.00
+
+    """)
+}

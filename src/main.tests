@@ -1,5 +1,6 @@
 // The command's options and exit codes. These tests run the real main on a simulated machine.
 import server/scenarios { CommandResult, run_command, write_file }
+import ./helpers { mais_salon }
 import ./old_book { OldBook }
 
 const morning = """
@@ -88,6 +89,34 @@ test "the sheet lists every customer, and the closing counts" with scenarios {
   })
 }
 
+test "a day that was typed in a hurry is played as written, slips and all" with scenarios {
+  day = "# Typed in a hurry.\n" + mais_salon(:acrylic) + """
+    technician Kim: Polish, Pedicure
+
+    13:00 walk-in Mrs   Park: pedicure, waits 45 min
+    13:00 walk-in Mrs   Park: pedicure, waits 45 min
+    1:50 walk-in Priya: POLISH, waits 20 min
+    9:00 in kim
+    9:00 in MAI
+    10:00 walk-in Ana: Polish
+    12:00 break Mai
+    18:00 out Mai
+
+    """
+  expect_printed("--sheet", day.replace("\n", "\r\n"), """
+    Customer     Came   For       Old book         New book
+    #1 Priya     01:50  Polish    not served       not served
+    #2 Ana       10:00  Polish    10:00-10:15 Kim  10:00-10:15 Kim
+    #3 Mrs Park  13:00  Pedicure  13:00-13:45 Kim  13:00-13:45 Kim
+    #4 Mrs Park  13:00  Pedicure  13:45-14:30 Kim  13:45-14:30 Kim
+
+    Turns  Old book  New book
+    Mai    1         0
+    Kim    2         2½
+
+    """)
+}
+
 test "an empty day has nothing to explain" with scenarios {
   with_tool(() => {
     write_file("empty", "")
@@ -170,6 +199,22 @@ test "a punch that Python refuses exits with 1" with scenarios {
     expect run_command("twice") == CommandResult {
       exit_code: 1,
       stderr: "whose-turn: line 9: Mai can't clock in while working\n",
+    }
+  })
+}
+
+test "a back with no break exits with 1, and the wrong day's name with 2" with scenarios {
+  day = mais_salon(:acrylic) + "technician Kim: Polish, Pedicure\n09:00 in Mai\n09:01 in Kim\n"
+  with_tool(() => {
+    write_file("day.txt", day + "10:00 walk-in Ana: Polish\n12:30 back Kim\n")
+    expect run_command("day.txt") == CommandResult {
+      exit_code: 1,
+      stderr: "whose-turn: line 9: Kim can't end a break while working\n",
+    }
+
+    expect run_command("sunday.txt") == CommandResult {
+      exit_code: 2,
+      stderr: "whose-turn: \"sunday.txt\": no such file or folder\n",
     }
   })
 }

@@ -187,3 +187,30 @@ test "a break that's moved past clocking out loses those minutes" with scenarios
 
     """)
 }
+
+test "the sheet shows a service and a moved break that run past midnight" with scenarios {
+  day = mais_salon(:acrylic) + """
+    technician Kim: Polish, Pedicure
+    22:00 in Mai
+    22:00 in Kim
+    23:30 appointment Ana: Pedicure, with Mai, changes to Acrylic after 40 min
+    23:40 break Mai
+    23:55 back Mai
+    23:59 walk-in Bea: Polish
+    23:59 walk-in Cy: Polish, waits 60 min
+    """
+  expect_printed("--sheet --protect 0", day, """
+    Customer  Came   For       Old book         New book
+    #1 Ana    23:30  Pedicure  23:30-24:50 Mai  23:30-24:50 Mai
+    #2 Bea    23:59  Polish    23:59-24:14 Kim  23:59-24:14 Kim
+    #3 Cy     23:59  Polish    not served       not served
+
+    Turns  Old book  New book
+    Mai    0         1
+    Kim    0         ½
+
+    Breaks  Old book     New book
+    Mai     23:40-23:55  24:50-25:05
+
+    """)
+}
