@@ -15,8 +15,17 @@ import ./time_off { Protection }
 
 const saturday: [u8] = embed "../examples/saturday.txt"
 
+// On a long day the counts grow and drift apart, and close stops make breaks push each other.
+table DayKind            | hours: Int | stops_within: Int {
+  short                  | 3          | 150
+  long                   | 10         | 150
+  close_stops            | 5          | 40
+  short_with_close_stops | 3          | 40
+}
+
 // A busy day. Most times are multiples of five, so that ties and exact fits are common.
-fn random_day(seed: u64, hours: Int = 3, stops_within: Int = 150) -> Day {
+fn random_day(seed: u64, kind: DayKind = :short) -> Day {
+  hours = kind.hours
   var rng = random.new(seed)
   opens = [0, 9 * 60, (24 - hours) * 60][rng.below(3)]
   var lines: List<Text> = [staff, "technician Kim: Polish, Acrylic", "technician Rosa: Polish, Gel"]
@@ -24,7 +33,7 @@ fn random_day(seed: u64, hours: Int = 3, stops_within: Int = 150) -> Day {
     var time = opens + 5 * rng.below(6), word = "in"
     while time < opens + 60 * hours {
       lines.push("{clock(time)} {word} {name}")
-      time += 5 * rng.below(if word is "in" | "back" { stops_within / 5 } else { 8 })
+      time += 5 * rng.below(if word is "in" | "back" { kind.stops_within / 5 } else { 8 })
       word = match word {
         "out" => "in"
         _ if rng.below(5) == 0 => "out"
@@ -144,61 +153,39 @@ fn printed_effects(text: Str, name: Str) -> Usd {
   total
 }
 
-test "the Saturday agrees with the model" {
-  check_against_model(day_file.parse(saturday.utf8() else panic("it's text")))
-}
-
-test "any day agrees with the model, and each difference is explained" (seed: u64) {
-  set_time_limit(120s)
-  check_against_model(random_day(seed))
-}
-
-test "so does a long day, on which the counts grow and drift apart" (seed: u64) {
-  set_time_limit(120s)
-  check_against_model(random_day(seed, hours: 10))
-}
-
-test "the Saturday agrees with the model when time off is protected" {
-  check_against_model(
-    day_file.parse(saturday.utf8_lossy()),
+test "the Saturday agrees with the model, whatever the options" {
+  protection = each<Protection?>(
+    none,
     protect(each<Minutes>(0, 10, 30, 1440)),
+    last_calls(each<Minutes>(0, 10, 30)),
   )
+  check_against_model(day_file.parse(saturday.utf8() else panic("it's text")), protection)
 }
 
 const leeways: List<Minutes> = [0, 4, 5, 15, 30, 60, 1440]
 
 fn leeway(choice: u8) -> Minutes { leeways[Int(choice) % leeways.size] }
 
-test "any day agrees with the model when time off is protected" (
+test "any day agrees with the model, whatever the options, and each difference is explained" (
   seed: u64,
   choice: u8,
   is_long: Bool,
 ) {
   set_time_limit(120s)
-  check_against_model(
-    random_day(seed, hours: if is_long { 10 } else { 3 }),
-    protect(leeway(choice)),
-  )
-}
+  trials: List<(DayKind, Protection?)> = [
+    (:short, none),
+    (:long, none),
+    (if is_long { :long } else { :short }, protect(leeway(choice))),
+    (:long, last_calls(leeway(choice))),
+    (:close_stops, protect(60)),
+    (:close_stops, last_calls(leeway(choice))),
+  ]
+  at = each(0..trials.size)
+  (kind, protection) = trials[at]
 
-test "the Saturday agrees with the model when there are last calls" {
-  day = day_file.parse(saturday.utf8_lossy())
-  check_against_model(day, last_calls(each<Minutes>(0, 10, 30)))
-}
-
-test "any day agrees with the model when there are last calls" (seed: u64, choice: u8) {
-  set_time_limit(120s)
-  check_against_model(random_day(seed, hours: 10), last_calls(leeway(choice)))
-}
-
-test "any day agrees with the model when her stops are close, so that breaks push each other" (
-  seed: u64,
-  choice: u8,
-) {
-  set_time_limit(120s)
-  day = random_day(seed, hours: 5, stops_within: 40)
-  check_against_model(day, protect(60))
-  check_against_model(day, last_calls(leeway(choice)))
+  // Each trial gets days of its own, even where two are of the same kind.
+  own_seed = seed *% u64(trials.size) +% u64(at)
+  check_against_model(random_day(own_seed, kind), protection)
 }
 
 test "with only walk-ins and requests who don't change, nobody loses a minute of a break" (
@@ -207,7 +194,7 @@ test "with only walk-ins and requests who don't change, nobody loses a minute of
   gives_last_calls: Bool,
 ) {
   set_time_limit(120s)
-  drawn = random_day(seed, stops_within: 40)
+  drawn = random_day(seed, :short_with_close_stops)
   visits =
     drawn.visits.filter(visit => visit.kind is not :appointment(_) and visit.changes.is_empty())
   day = Day(drawn.technicians, drawn.punches, visits)
