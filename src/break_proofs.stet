@@ -92,7 +92,7 @@ proof fn was_foreseen(day: Day, salon: Salon, id: Size, ticket: Ticket, end: Int
 proof fn looking_ahead_is_enough(day: Day, salon: Salon, last_calls: Set<Size>) {
   require rules.lists_every_break(day, salon)
     and all_have_settled_breaks(salon, 2 * minutes_per_day - 1)
-  require rules.leaves_time_for_stops(day, salon, last_calls)
+  require rules.keeps_all_time_limits(day, salon, last_calls)
 
   claim rules.moves_no_break_too_far(day, salon)
 
@@ -101,7 +101,7 @@ proof fn looking_ahead_is_enough(day: Day, salon: Salon, last_calls: Set<Size>) 
       every end: Int {
         every at, rest in station.time_off.breaks {
           if ticket.end <= end and rules.was_moved_for(station, rest, ticket) {
-            rules.back_at(day, salon.protection, id, ticket.start, end) is some(back)
+            rules.back_by(day, id, ticket.start, end, day.punches.size) is some(back)
               and rest.start + rest.minutes <= back
           }
         }

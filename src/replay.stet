@@ -64,15 +64,18 @@ pub fn play(day: Day, protection: Protection? = none) -> Replay {
   }
 
   // With `protection`, the new book gives each break whole, with no customer, and as soon as it
-  // can. A walk-in neither runs too far past a stop, nor would have her back too late from a break.
+  // can.
   claim if succeeds {
     result.new.protection == protection and rules.lists_every_break(day, result.new)
   }
 
   claim if succeeds { rules.keeps_breaks_clear(result.new) }
   claim if succeeds { rules.starts_breaks_promptly(result.new) }
+
+  // No walk-in runs into an appointment. With `protection`, nor does she run too far past a stop,
+  // or have her technician back too late from a break.
   claim if succeeds {
-    rules.leaves_time_for_stops(day, result.new, result.last_calls)
+    rules.keeps_all_time_limits(day, result.new, result.last_calls)
   }
 
   // So no walk-in or request costs me part of a break, or moves one into an appointment.
@@ -318,10 +321,12 @@ fn Desk.pick_by_new_book(self, day: Day, visit_id: Size, now: Minute, offer: Off
     and has_seated_only_those_ahead(day, @replay.new, visit_id, now)
   proved require @replay.is_sound(day, now) and @replay.has_no_ticket_after(now)
   proved require @has_floor_at(day, now)
+  spec as_of = rules.after_seating(now)
   claim if result is some(chosen) {
     @on_floor.has(chosen)
       and @replay.new.may_take(chosen, day.visits[visit_id], now, offer)
       and rules.has_fewest_turns(day, @replay.new, chosen, visit_id, now, offer)
+      and rules.has_time_for(day, @replay.new, chosen, day.visits[visit_id], now, offer, as_of)
   } else {
     rules.had_nobody(day, @replay.new, visit_id, now, offer) and every id in @on_floor {
       not @replay.new.may_take(id, day.visits[visit_id], now, offer)
@@ -330,6 +335,7 @@ fn Desk.pick_by_new_book(self, day: Day, visit_id: Size, now: Minute, offer: Off
 
   visit = day.visits[visit_id]
   proof nobody_is_overlooked(day, @replay, visit_id, now, offer)
+  proof nobody_is_rushed(day, @replay.new, visit, now, offer)
   proof free_counts_are_final(@replay.new, visit, now, offer)
   @replay.new.whose_turn(visit, @on_floor, now, offer)
 }

@@ -10,7 +10,7 @@ spec fn Replay.is_sound(self, day: Day, now: Int) -> Bool {
     and rules.only_seats_suitably(day, @new)
     and rules.nobody_waits_needlessly(day, @new, now)
     and rules.leaves_time_for_appointments(day, @new)
-    and rules.leaves_time_for_stops(day, @new, @last_calls)
+    and rules.keeps_all_time_limits(day, @new, @last_calls)
     and rules.favors_fewest_turns(day, @new, @last_calls)
     and rules.needs_every_last_call(day, @new, @last_calls)
     and rules.has_every_parting(self)
@@ -187,6 +187,18 @@ proof fn nobody_is_overlooked(day: Day, replay: Replay, visit_id: Size, now: Min
   }
 }
 
+// And whoever it picks has time for the customer, by those facts.
+proof fn nobody_is_rushed(day: Day, salon: Salon, visit: Visit, now: Minute, offer: Offer) {
+  require salon.has_time_off_of(day) and salon.has_no_ticket_after(now)
+  require expects_all_those_to_come(day, salon, now + 1)
+
+  claim every id: Size {
+    if salon.may_take(id, visit, now, offer) {
+      rules.has_time_for(day, salon, id, visit, now, offer, rules.after_seating(now))
+    }
+  }
+}
+
 // The count of a technician who is free is all from customers that she has finished.
 proof fn free_counts_are_final(salon: Salon, visit: Visit, now: Minute, offer: Offer) {
   claim every id: Size {
@@ -204,14 +216,9 @@ spec fn is_fair_pick(
   offer: Offer,
 ) -> Bool {
   visit = day.visits.get(visit_id) else return false
-  end = now + visit.service.minutes
-  ready = rules.ready_again(day, salon.protection, technician, now, end)
   rules.has_fewest_turns(day, salon, technician, visit_id, now, offer)
     and (offer is :usual or rules.needed_last_call(day, salon, technician, visit_id, now))
-    and (visit.kind is :appointment(_)
-      or not (rules.overruns_stop(day, salon.protection, technician, now, end, offer)
-        or rules.is_back_after_out(day, salon.protection, technician, now, end)
-        or rules.is_booked_before(day, salon, technician, ready, now + 1)))
+    and rules.has_time_for(day, salon, technician, visit, now, offer, rules.after_seating(now))
 }
 
 proof fn fair_pick_keeps_rules(
@@ -237,7 +244,7 @@ proof fn fair_pick_keeps_rules(
     }
   }
 
-  claim rules.leaves_time_for_stops(day, after.new, after.last_calls)
+  claim rules.keeps_all_time_limits(day, after.new, after.last_calls)
   claim rules.favors_fewest_turns(day, after.new, after.last_calls)
   claim rules.needs_every_last_call(day, after.new, after.last_calls)
 

@@ -133,6 +133,11 @@ pub spec fn is_booked_before(
   }
 }
 
+// A seating is held to the appointments that are still expected once its minute is over. One who
+// gives up in that very minute was ahead in line, so she had left when the walk-in was offered.
+// `nobody_waits_needlessly` covers her.
+pub spec fn after_seating(start: Int) -> Int { start + 1 }
+
 // How long it is from this punch to her next, if they're a `break` and a `back`.
 pub spec fn break_length(day: Day, at: Int) -> Minutes? {
   first = try day.punches.get(at)
@@ -254,36 +259,29 @@ pub spec fn back_by(day: Day, technician: Size, start: Int, end: Int, count: Int
   }
 }
 
-pub spec fn back_at(
+// The three limits on starting a walk-in or a request, by the service that she came for. The
+// appointments that count are those still expected as the minute `as_of` begins.
+pub spec fn has_time_for(
   day: Day,
-  protection: Protection?,
+  salon: Salon,
   technician: Size,
+  visit: Visit,
   start: Int,
-  end: Int,
-) -> Int? {
-  if protection is none { none } else { back_by(day, technician, start, end, day.punches.size) }
-}
-
-// When a service would be over, along with any breaks that it would move.
-pub spec fn ready_again(
-  day: Day,
-  protection: Protection?,
-  technician: Size,
-  start: Int,
-  end: Int,
-) -> Int {
-  back_at(day, protection, technician, start, end) else end
-}
-
-pub spec fn is_back_after_out(
-  day: Day,
-  protection: Protection?,
-  technician: Size,
-  start: Int,
-  end: Int,
+  offer: Offer,
+  as_of: Int,
 ) -> Bool {
-  back_at(day, protection, technician, start, end) is some(back)
-    and clocks_out_before(day, technician, back, start)
+  if visit.kind is :appointment(_) { return true }
+
+  end = start + visit.service.minutes
+  back = if salon.protection is none {
+    none
+  } else {
+    back_by(day, technician, start, end, day.punches.size)
+  }
+
+  not is_booked_before(day, salon, technician, back else end, as_of)
+    and not overruns_stop(day, salon.protection, technician, start, end, offer)
+    and not (back is some(time) and clocks_out_before(day, technician, time, start))
 }
 
 // Whether a technician could have started on this customer, when her place in line came up.
@@ -296,15 +294,10 @@ pub spec fn could_have_taken(
   offer: Offer,
 ) -> Bool {
   visit = day.visits.get(visit_id) else return false
-  end = minute + visit.service.minutes
-  ready = ready_again(day, salon.protection, technician, minute, end)
   suits(day, technician, visit, minute)
     and not was_on_break(salon, technician, minute)
     and not was_busy(day, salon, technician, minute, place_in_line(day, visit_id))
-    and (visit.kind is :appointment(_)
-      or not (is_booked_before(day, salon, technician, ready, minute)
-        or is_back_after_out(day, salon.protection, technician, minute, end)
-        or overruns_stop(day, salon.protection, technician, minute, end, offer)))
+    and has_time_for(day, salon, technician, visit, minute, offer, as_of: minute)
 }
 
 // Whether she gets a last call in this minute, if nobody can take her as usual.
@@ -334,13 +327,13 @@ pub spec fn nobody_waits_needlessly(day: Day, salon: Salon, until: Int) -> Bool 
 }
 
 // No walk-in or request was started who, with the service that she came for, would run into one of
-// her technician's appointments. One who gives up in that very minute is left to
-// `nobody_waits_needlessly`, since she's ahead of the walk-in in line.
+// her technician's appointments. This is SPEC.md's limit, stated with no mention of time off.
 pub spec fn leaves_time_for_appointments(day: Day, salon: Salon) -> Bool {
   every visit_id, visit in day.visits {
     if salon.seating(visit_id) is some(seated) and visit.kind is not :appointment(_) {
       start = seated.ticket.start
-      not is_booked_before(day, salon, seated.technician, start + visit.service.minutes, start + 1)
+      end = start + visit.service.minutes
+      not is_booked_before(day, salon, seated.technician, end, after_seating(start))
     }
   }
 }
@@ -349,18 +342,14 @@ pub spec fn offer_taken(last_calls: Set<Size>, visit_id: Size) -> Offer {
   if last_calls.has(visit_id) { :last_call } else { :usual }
 }
 
-// No walk-in or request was started who would run too far past her technician's stop, or move a
-// break into an appointment or past an `out`.
-pub spec fn leaves_time_for_stops(day: Day, salon: Salon, last_calls: Set<Size>) -> Bool {
+// Every seating kept to all three limits. So this covers `leaves_time_for_appointments`, and
+// without `--protect` it says just the same.
+pub spec fn keeps_all_time_limits(day: Day, salon: Salon, last_calls: Set<Size>) -> Bool {
   every visit_id, visit in day.visits {
-    if salon.seating(visit_id) is some(seated) and visit.kind is not :appointment(_) {
+    if salon.seating(visit_id) is some(seated) {
       start = seated.ticket.start
-      end = start + visit.service.minutes
-      ready = ready_again(day, salon.protection, seated.technician, start, end)
       offer = offer_taken(last_calls, visit_id)
-      not overruns_stop(day, salon.protection, seated.technician, start, end, offer)
-        and not is_booked_before(day, salon, seated.technician, ready, start + 1)
-        and not is_back_after_out(day, salon.protection, seated.technician, start, end)
+      has_time_for(day, salon, seated.technician, visit, start, offer, as_of: after_seating(start))
     }
   }
 }
@@ -379,12 +368,13 @@ pub spec fn moves_no_break_too_far(day: Day, salon: Salon) -> Bool {
     if salon.seating(visit_id) is some(seated)
         and visit.kind is not :appointment(_)
         and seated.ticket.end <= seated.ticket.start + visit.service.minutes {
+      start = seated.ticket.start
       station = salon.stations[seated.technician]
       every rest in station.time_off.breaks {
         if was_moved_for(station, rest, seated.ticket) {
           back = rest.start + rest.minutes
-          not clocks_out_before(day, seated.technician, back, seated.ticket.start)
-            and not is_booked_before(day, salon, seated.technician, back, seated.ticket.start + 1)
+          not clocks_out_before(day, seated.technician, back, start)
+            and not is_booked_before(day, salon, seated.technician, back, after_seating(start))
         }
       }
     }

@@ -126,7 +126,7 @@ pub spec fn TimeOff.has_stops_of(
 
   has_next_stops and has_outs_of(@stops, day.punches, technician) and every start: Int {
     every end: Int {
-      back_from(@stops, start, end) == rules.back_at(day, protection, technician, start, end)
+      back_from(@stops, start, end) == rules.back_by(day, technician, start, end, day.punches.size)
     }
   }
 }
