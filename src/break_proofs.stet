@@ -56,8 +56,8 @@ proof fn back_only_grows(day: Day, technician: Size, start: Int, end: Int, fewer
   require 0 <= fewer <= more <= day.punches.size
   decreases more
 
-  claim if rules.back_by(day, technician, start, end, fewer) is some(sooner) {
-    rules.back_by(day, technician, start, end, more) is some(later) and sooner <= later
+  claim if rules.spec_back_by_punches(day, technician, start, end, fewer) is some(sooner) {
+    rules.spec_back_by_punches(day, technician, start, end, more) is some(later) and sooner <= later
   }
 
   if fewer < more {
@@ -78,7 +78,7 @@ proof fn was_foreseen(day: Day, salon: Salon, id: Size, ticket: Ticket, end: Int
   require 0 <= at < breaks.size and rules.was_moved_for(station, breaks[at], ticket)
   decreases at
 
-  claim rules.back_by(day, id, ticket.start, end, breaks[at].punch + 1) is some(back)
+  claim rules.spec_back_by_punches(day, id, ticket.start, end, breaks[at].punch + 1) is some(back)
     and breaks[at].start + breaks[at].minutes <= back
 
   if end < breaks[at].start {
@@ -101,7 +101,7 @@ proof fn looking_ahead_is_enough(day: Day, salon: Salon, last_calls: Set<Size>) 
       every end: Int {
         every at, rest in station.time_off.breaks {
           if ticket.end <= end and rules.was_moved_for(station, rest, ticket) {
-            rules.back_by(day, id, ticket.start, end, day.punches.size) is some(back)
+            rules.spec_back_by_punches(day, id, ticket.start, end, day.punches.size) is some(back)
               and rest.start + rest.minutes <= back
           }
         }

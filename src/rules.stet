@@ -242,13 +242,19 @@ pub spec fn overruns_stop(
     and (offer is :usual or break_length(day, at) is none)
 }
 
-// When she'd be back from the breaks that a service would move or push, going by the first `count`
-// punches. It's none if the service would move no break.
-pub spec fn back_by(day: Day, technician: Size, start: Int, end: Int, count: Int) -> Int? {
+// The rule behind `TimeOff.back_time`: when she'd be back from the breaks that a service would move
+// or push, going by the first `count` punches. It's none if the service would move no break.
+pub spec fn spec_back_by_punches(
+  day: Day,
+  technician: Size,
+  start: Int,
+  end: Int,
+  count: Int,
+) -> Int? {
   claim (result else end) >= end
 
   punch = try day.punches.get(count - 1)
-  back = back_by(day, technician, start, end, count - 1)
+  back = spec_back_by_punches(day, technician, start, end, count - 1)
   free_at = back else end
   if punch.technician == technician
       and start < punch.time < free_at
@@ -276,7 +282,7 @@ pub spec fn has_time_for(
   back = if salon.protection is none {
     none
   } else {
-    back_by(day, technician, start, end, day.punches.size)
+    spec_back_by_punches(day, technician, start, end, day.punches.size)
   }
 
   not is_booked_before(day, salon, technician, back else end, as_of)

@@ -42,11 +42,13 @@ pub spec fn Obstacle.is_true(self, station: Station, now: Minute, end: Int, offe
     :would_overrun(stop) => station.time_off.next_stop(now) == stop
       and stop.finish_by < end
       and (offer is :usual or stop.kind is not :movable_break(_))
-    :would_be_back_late(back, next) => time_off.back_from(station.time_off.stops, now, end) == back
+    :would_be_back_late(back, next) => time_off.spec_back_by_stops(station.time_off.stops, now, end)
+        == back
       and station.appointments.first() == next
       and next.time < back
-    :would_be_back_after_out(back, out) => time_off.back_from(station.time_off.stops, now, end)
-        == back
+    :would_be_back_after_out(back, out) => time_off.spec_back_by_stops(
+      station.time_off.stops, now, end,
+    ) == back
       and station.time_off.next_out(now) == out
       and out < back
   }
@@ -70,7 +72,7 @@ pub inline fn Station.obstacle(self, visit: Visit, now: Minute, offer: Offer) ->
   if end > stop.finish_by and not gives_way { return :would_overrun(stop) }
 
   // Only breaks that this customer would move have to end by her next appointment and `out`.
-  back = try @time_off.back_after(now, end)
+  back = try @time_off.back_time(now, end)
   if @appointments.first() is some(next) and next.time < back {
     return :would_be_back_late(back, next)
   }
@@ -248,7 +250,7 @@ pub spec fn Salon.may_take(self, technician: Size, visit: Visit, now: Int, offer
     true
   }
 
-  is_back_in_time = if time_off.back_from(stops, now, end) is some(back) {
+  is_back_in_time = if time_off.spec_back_by_stops(stops, now, end) is some(back) {
     every next in station.appointments { back <= next.time }
       and every stop in stops { not (stop.kind is :end_of_shift and now < stop.time < back) }
   } else {

@@ -58,7 +58,8 @@ pub fn TimeOff.new(day: Day, technician: Size, protection: Protection?) -> TimeO
 
     invariant every start: Int {
       every end: Int {
-        back_from(stops, start, end) == rules.back_by(day, technician, start, end, at)
+        spec_back_by_stops(stops, start, end)
+          == rules.spec_back_by_punches(day, technician, start, end, at)
       }
     }
 
@@ -126,7 +127,8 @@ pub spec fn TimeOff.has_stops_of(
 
   has_next_stops and has_outs_of(@stops, day.punches, technician) and every start: Int {
     every end: Int {
-      back_from(@stops, start, end) == rules.back_by(day, technician, start, end, day.punches.size)
+      spec_back_by_stops(@stops, start, end)
+        == rules.spec_back_by_punches(day, technician, start, end, day.punches.size)
     }
   }
 }
@@ -195,12 +197,12 @@ pub fn TimeOff.next_stop(self, now: Int) -> Stop? {
 
 // When she'd be back from the break that a service until `end` would move, and from each later one
 // that it would push. Returns none if it would move no break.
-pub fn TimeOff.back_after(self, now: Int, end: Int) -> Int? {
-  claim result == back_from(@stops, now, end)
+pub fn TimeOff.back_time(self, now: Int, end: Int) -> Int? {
+  claim result == spec_back_by_stops(@stops, now, end)
 
   var back: Int? = none
   for at in @stops.partition_point(stop => stop.time <= now)..@stops.size {
-    invariant back == back_from(@stops[..at], now, end)
+    invariant back == spec_back_by_stops(@stops[..at], now, end)
 
     free_at = back else end
     if free_at <= @stops[at].time { break }
@@ -210,9 +212,11 @@ pub fn TimeOff.back_after(self, now: Int, end: Int) -> Int? {
   back
 }
 
-pub spec fn back_from(stops: [Stop], start: Int, end: Int) -> Int? {
+// What `TimeOff.back_time` has to return, going through all of her stops with no search. In turn,
+// `TimeOff.has_stops_of` checks this against the day's punches.
+pub spec fn spec_back_by_stops(stops: [Stop], start: Int, end: Int) -> Int? {
   last = try stops.last()
-  back = back_from(stops[..stops.size - 1], start, end)
+  back = spec_back_by_stops(stops[..stops.size - 1], start, end)
   free_at = back else end
   if start < last.time < free_at and last.kind is :movable_break(minutes) {
     free_at + minutes
