@@ -68,7 +68,7 @@ proof fn back_only_grows(day: Day, technician: Size, start: Int, end: Int, fewer
 // A break that was moved for a customer who left by `end` is over by the time that was foreseen.
 proof fn was_foreseen(day: Day, salon: Salon, id: Size, ticket: Ticket, end: Int, at: Int) {
   require rules.lists_every_break(day, salon)
-    and all_have_settled_breaks(salon, 2 * minutes_per_day - 1)
+    and all_have_settled_breaks(salon, rules.last_minute_to_play)
   require id < salon.stations.size
 
   spec station = salon.stations[id]
@@ -91,7 +91,7 @@ proof fn was_foreseen(day: Day, salon: Salon, id: Size, ticket: Ticket, end: Int
 
 proof fn looking_ahead_is_enough(day: Day, salon: Salon, last_calls: Set<Size>) {
   require rules.lists_every_break(day, salon)
-    and all_have_settled_breaks(salon, 2 * minutes_per_day - 1)
+    and all_have_settled_breaks(salon, rules.last_minute_to_play)
   require rules.keeps_all_time_limits(day, salon, last_calls)
 
   claim rules.moves_no_break_too_far(day, salon)

@@ -57,10 +57,10 @@ pub fn play(day: Day, protection: Protection? = none) -> Replay {
   }
 
   // In both, a customer is timed and charged for the service that she came for, with each change
-  // that her technician could make. The last can come due a day after 23:59.
+  // that her technician could make.
   claim if succeeds {
-    rules.has_true_tickets(day, result.old, 23 * 60 + 59 + 24 * 60)
-      and rules.has_true_tickets(day, result.new, 23 * 60 + 59 + 24 * 60)
+    rules.has_true_tickets(day, result.old, rules.last_minute_to_play)
+      and rules.has_true_tickets(day, result.new, rules.last_minute_to_play)
   }
 
   // With `protection`, the new book gives each break whole, with no customer, and as soon as it

@@ -7,6 +7,10 @@ import ./row { Ticket }
 import ./salon { Offer, Salon, Station, after_change }
 import ./time_off { Break, Protection }
 
+// The last customer can sit down at 23:59, and a service lasts at most a day. This isn't taken from
+// `replay.play`'s loops, so that its claims fail if they stop too soon.
+pub const last_minute_to_play = 23 * 60 + 59 + 24 * 60
+
 // Whether her latest punch by this minute put her to work.
 pub spec fn is_working(punches: [Punch], technician: Size, minute: Int) -> Bool {
   punches.last_where(punch => punch.technician == technician and punch.time <= minute)?.kind

@@ -60,6 +60,7 @@ pub fn Turn.effects(self) -> List<Effect> {
 
   if not @changes_hands() { return [] }
 
+  // `changes_hands` allows for one technician at two prices, who mustn't be listed twice.
   var technicians = List<Size>()
   if @old is some(seating) { technicians.push(seating.technician) }
   if @new is some(seating) { technicians.push_unique(seating.technician) }
@@ -71,6 +72,9 @@ spec fn share(effects: [Effect], technician: Size) -> Usd {
   effects.sum(effect => if effect.technician == technician { effect.amount } else { 0 })
 }
 
+// In a day that was played, the same technician always means the same price, since a change is
+// timed from when the customer sits down. But that's only tested. Comparing the prices too lets the
+// claims that every cent is accounted for hold of any two seatings, without resting on it.
 pub fn Turn.changes_hands(self) -> Bool {
   claim if @old?.technician != @new?.technician { result }
   claim if @old?.technician == @new?.technician and paid(@old) == paid(@new) { not result }
