@@ -5,7 +5,14 @@ import ./row { Row, Ticket }
 import ./salon { Salon }
 
 // Each of the ways that a technician's two counts can come apart.
-pub type Source = half_turns | requests | appointments | breaks | skills | changes | earlier_turns
+pub type Source =
+  | half_turns
+  | requests
+  | appointments
+  | passed_over_on_break
+  | passed_over_for_skill
+  | changes
+  | earlier_differences
 
 // How many more halves the new book counts than the old, from one source.
 pub data Gap { source: Source, halves: Int }
@@ -33,12 +40,13 @@ pub spec fn Counts.is_true(
     }
 }
 
-// Whether a book applied this rule to her, or for `earlier_turns`, whether she had other customers.
+// Whether a book applied this rule to her, or for `earlier_differences`, whether she had other
+// customers.
 spec fn played_a_part(source: Source, day: Day, tally: Tally, old_row: Row, new_row: Row) -> Bool {
   match source {
     :half_turns => tally.has_odd_half
-    :breaks => tally.missed_on_break > 0
-    :skills => tally.missed_unqualified > 0
+    :passed_over_on_break => tally.missed_on_break > 0
+    :passed_over_for_skill => tally.missed_unqualified > 0
     :requests => any ticket in new_row.tickets {
       day.visits.get(ticket.visit)?.kind is some(:request(_))
     }
@@ -50,7 +58,7 @@ spec fn played_a_part(source: Source, day: Day, tally: Tally, old_row: Row, new_
         and visit.kind is :ordinary
         and visit.service.worth != ticket.service.worth
     }
-    :earlier_turns =>
+    :earlier_differences =>
       old_row.tickets.map(each => each.visit) != new_row.tickets.map(each => each.visit)
   }
 }
@@ -95,13 +103,13 @@ fn gap_from(source: Source, day: Day, tally: Tally, old_row: Row, new_row: Row) 
 
   match source {
     :half_turns => if tally.has_odd_half { 1 } else { 0 }
-    :breaks => -2 * tally.missed_on_break
-    :skills => -2 * tally.missed_unqualified
+    :passed_over_on_break => -2 * tally.missed_on_break
+    :passed_over_for_skill => -2 * tally.missed_unqualified
     :requests | :appointments | :changes => new_row.tickets.sum(ticket => {
       unwritten = unwritten_work(day.visits[ticket.visit], ticket)
       if unwritten.source == source { unwritten.halves } else { 0 }
     })
-    :earlier_turns => walk_in_halves(day, new_row) - walk_in_halves(day, old_row)
+    :earlier_differences => walk_in_halves(day, new_row) - walk_in_halves(day, old_row)
   }
 }
 

@@ -30,13 +30,13 @@ test "each replaced rule is named when it alone decides a turn" {
     "09:30 back Linh",
     next,
     "11:00 walk-in Cy: Gel",
-  ]) == [:breaks]
+  ]) == [:passed_over_on_break]
   expect deciders([
     "09:00 walk-in Ana: Gel",
     "10:00 walk-in Bea: Acrylic",
     "12:00 walk-in Cy: Gel",
     "13:00 walk-in Di: Gel",
-  ]) == [:skills]
+  ]) == [:passed_over_for_skill]
   expect deciders([
     "09:00 walk-in Ana: Gel",
     "09:00 walk-in Bea: Gel, changes to Polish after 5 min",
@@ -48,12 +48,20 @@ test "the gaps lead from each old count to the new one" {
   events = ["09:00 walk-in Ana: Polish", "10:00 walk-in Bea: Gel", "11:00 walk-in Cy: Gel"]
   expect last_counts(events)
     == (
-      Counts { technician: mai, old: 0, new: 2, gaps: [Gap { source: :earlier_turns, halves: 2 }] },
+      Counts {
+        technician: mai,
+        old: 0,
+        new: 2,
+        gaps: [Gap { source: :earlier_differences, halves: 2 }],
+      },
       Counts {
         technician: linh,
         old: 2,
         new: 1,
-        gaps: [Gap { source: :half_turns, halves: 1 }, Gap { source: :earlier_turns, halves: -2 }],
+        gaps: [
+          Gap { source: :half_turns, halves: 1 },
+          Gap { source: :earlier_differences, halves: -2 },
+        ],
       },
     )
 }

@@ -11,7 +11,8 @@ type Mistake { message: Text }
 
 fn mistake(message: Str) -> Mistake { Mistake { message } }
 
-// The maps' keys come from `unicode.name_key`, so that a name can be typed in any case.
+// The maps' keys come from `unicode.name_key`, so a name can usually be typed in upper or lower
+// case. The Turkish İ and ı don't match i and I.
 type Reader {
   staff: List<Technician> = [],
   punches: List<Punch> = [],

@@ -8,13 +8,13 @@ import ./time_off { Break }
 import ./wording { customer, dollars, signed_dollars, signed_turn_count, span, turn_count }
 
 table label(source: Source) -> Str {
-  :half_turns    => "half turns"
-  :requests      => "requests"
-  :appointments  => "appointments"
-  :breaks        => "passed over on a break"
-  :skills        => "passed over for a skill"
-  :changes       => "changes in the chair"
-  :earlier_turns => "earlier differences"
+  :half_turns            => "half turns"
+  :requests              => "requests"
+  :appointments          => "appointments"
+  :passed_over_on_break  => "passed over on a break"
+  :passed_over_for_skill => "passed over for a skill"
+  :changes               => "changes in the chair"
+  :earlier_differences   => "earlier differences"
 }
 
 pub fn turn(day: Day, turn: Turn, parting: Parting) -> Text {

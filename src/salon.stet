@@ -236,7 +236,9 @@ pub fn Salon.seating(self, visit_id: Size) -> Seating? {
   Seating { technician: place.technician, ticket }
 }
 
-// Says in SPEC.md's terms who may take a customer. It shares no code with `Station.obstacle`.
+// Who may take a customer: SPEC.md's free, qualified technician who can finish before her next
+// appointment, if her stops and breaks allow it too. It checks `Salon.is_eligible` and
+// `Station.obstacle`, so it shares no code with them.
 pub spec fn Salon.may_take(self, technician: Size, visit: Visit, now: Int, offer: Offer) -> Bool {
   station = @stations.get(technician) else return false
   is_free = every ticket in station.row.tickets { ticket.end <= now }
