@@ -269,8 +269,9 @@ pub spec fn spec_back_by_punches(
   }
 }
 
-// The three limits on starting a walk-in or a request, by the service that she came for. The
-// appointments that count are those still expected as the minute `as_of` begins.
+// The three limits on starting a walk-in or a request: her technician's next appointment, her stop,
+// and the `out` that she has to be back by from a moved break. The appointments that count are
+// those still expected as the minute `as_of` begins.
 pub spec fn has_time_for(
   day: Day,
   salon: Salon,

@@ -32,6 +32,7 @@ pub type Offer = usual | last_call
 
 // Whether all that an obstacle says of her is so, for a service from `now` until `end`.
 pub spec fn Obstacle.is_true(self, station: Station, now: Minute, end: Int, offer: Offer) -> Bool {
+  true_back = time_off.spec_back_by_stops(station.time_off.stops, now, end)
   match self {
     :busy(ticket) => station.row.tickets.last() == ticket and now < ticket.end
     :on_break(rest) =>
@@ -42,15 +43,10 @@ pub spec fn Obstacle.is_true(self, station: Station, now: Minute, end: Int, offe
     :would_overrun(stop) => station.time_off.next_stop(now) == stop
       and stop.finish_by < end
       and (offer is :usual or stop.kind is not :movable_break(_))
-    :would_be_back_late(back, next) => time_off.spec_back_by_stops(station.time_off.stops, now, end)
-        == back
-      and station.appointments.first() == next
-      and next.time < back
-    :would_be_back_after_out(back, out) => time_off.spec_back_by_stops(
-      station.time_off.stops, now, end,
-    ) == back
-      and station.time_off.next_out(now) == out
-      and out < back
+    :would_be_back_late(back, next) =>
+      back == true_back and station.appointments.first() == next and next.time < back
+    :would_be_back_after_out(back, out) =>
+      back == true_back and station.time_off.next_out(now) == out and out < back
   }
 }
 
