@@ -8,6 +8,16 @@ examples=$(dirname "$0")/../examples
 "$PROGRAM" "$examples/saturday.txt" > report
 diff "$examples/saturday-report.txt" report
 
+# README.md shows the morning's file and its report, just as they are.
+"$PROGRAM" "$examples/morning.txt" > report
+for shown in "$examples/morning.txt" report; do
+  test -s "$shown"
+  case $(cat "$examples/../README.md") in
+    *"$(sed 's/^./    &/' "$shown")"*) ;;
+    *) echo "README.md doesn't show $shown" >&2; exit 1 ;;
+  esac
+done
+
 # A report that can't be written exits with 3.
 if [ -w /dev/full ]; then
   code=0
