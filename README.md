@@ -159,7 +159,7 @@ The mark alone doesn't make a turn differ, and the sheet has no mark. If the boo
 The command exits with 1 for a mistake in the day, 2 for a wrong option or a file that can't be read, 3 if output was lost, and 4 if the Python book's answer fails one of the checks below. A closed pipe ends it quietly with 141. A fault in the program exits with 101, and so does Python raising an exception or giving a value of the wrong kind, such as a negative count.
 
 ## What's proved and what's only tested
-It's proved that the new book gives each customer to the right technician, that being passed over there never costs a turn, and that the explanations account for every dollar of a change in takings. Reading the file, the old book's rules and all the printing are only tested. The rest of this section has the details.
+It's proved that the new book gives each customer to whoever has the fewest turns among those who could take her, that being passed over there never costs a turn, and that the explanations account for every dollar of a change in takings. The proofs rely on Python's attendance sheet, which is checked on every call. Reading the file, the old book's rules and all the printing are only tested. The rest of this section has the details.
 
 The proofs start from the day and the options as they were read, and end at the figures that the report is made from. They cover any day that's played to its end, and don't rule out the command stopping with an error.
 
